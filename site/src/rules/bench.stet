@@ -5,8 +5,14 @@ import ./shape { Rim }
 // A ring's place in the pile, which stays the same wherever the ring goes.
 pub type RingId = Size
 
-// `stack` is the urn, from its foot up. Only this file can change it.
-pub type Bench { pub readonly rings: List<Ring>, pub readonly stack: List<RingId> }
+pub type Bench {
+  pub readonly pile: List<Ring>,     // As the potter left them.
+  pub readonly rings: List<Ring>,    // As they lie now.
+  pub readonly stack: List<RingId>,  // The urn, from its foot up.
+}
+  // Nothing is ever done to a ring but to flip it.
+  claim @rings.size == @pile.size
+  claim every id, ring in @rings { ring == @pile[id] or ring == @pile[id].flipped() }
   claim every id in @stack { id < @rings.size }
   // No ring is in the urn twice.
   claim every upper in 0..@stack.size {
@@ -17,7 +23,7 @@ pub type Bench { pub readonly rings: List<Ring>, pub readonly stack: List<RingId
     @rings[@stack[at - 1]].shape.top == @rings[@stack[at]].shape.bottom
   }
 
-pub fn Bench.new(pile: [Ring]) -> Bench { Bench { rings: pile, stack: [] } }
+pub fn Bench.new(pile: [Ring]) -> Bench { Bench { pile, rings: pile, stack: [] } }
 
 // The rings of the urn, from its foot up.
 pub fn Bench.urn(self) -> List<Ring> {

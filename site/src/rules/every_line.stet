@@ -64,7 +64,7 @@ proof fn two_jugs_meet_different_rings(bench: Bench, jugs: [Cups], earlier: Int,
 }
 
 pub proof fn a_win_meets_every_line(bench: Bench, jugs: [Cups]) {
-  require bench.rings.count(ring => ring.is_painted()) == jugs.size
+  require bench.pile.count(ring => ring.is_painted()) == jugs.size
   require wins(bench.urn(), jugs)
   claim every id, ring in bench.rings {
     not ring.is_painted() or any jug in 0..jugs.size { is_at_level(bench, id, poured(jugs, jug)) }

@@ -1,0 +1,14 @@
+const design: List<Ring> = [Ring(3, 4, cups: 6, line: 4), Ring(4, 5, cups: 7, line: 3)]
+
+test "the jugs hold what lies between the lines" {
+  puzzle = Puzzle.of(Pattern { name: "A cup", design }, 1) else panic("it was refused")
+  expect puzzle.jugs == [4, 5]
+  expect puzzle.is_potters_shape(design) and not puzzle.is_potters_shape(design[..1])
+}
+
+test "a pattern is refused if two jugs are equal, a spare has a line, or there are no lines" {
+  equal_jugs: List<Ring> = [design[0], Ring(4, 5, cups: 7, line: 2)]
+  expect Puzzle.of(Pattern { name: "", design: equal_jugs }, 1) is none
+  expect Puzzle.of(Pattern { name: "", design, spares: [design[0]] }, 1) is none
+  expect Puzzle.of(Pattern { name: "", design: [Ring(3, 3, cups: 3)] }, 1) is none
+}
