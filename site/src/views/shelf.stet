@@ -1,0 +1,85 @@
+// The pile of rings. Each has its own place on the shelf, which it keeps while it's in the urn.
+import icons { Icon }
+import ../game
+import ../pictures/cutaway { Cutaway, RimStamp }
+import ../pictures/profile
+import ../rules/bench { RingId }
+import ../rules/ring { Ring }
+
+pub view Shelf() {
+  <ul class="shelf" class.crowded={game.bench.rings.size > 9} aria-label="Rings">
+    for id, ring in game.bench.rings key id { <Place id={id} ring={ring}/> }
+  </ul>
+}
+
+view Place(id: RingId, ring: Ring) {
+  live is_stacked = game.bench.stack.has(id)
+  live is_misfit = not @is_stacked and game.bench.fitted(id) is none
+
+  <li class.stacked={@is_stacked} class.misfit={@is_misfit}>
+    <button
+      class="plain ring"
+      aria-label="{if @is_stacked { "Take off" } else { "Stack" }} ring {id + 1}"
+      aria-description={describe(ring)}
+      on.click={if @is_stacked { game.take_off(id) } else { game.add(id) }}
+    >
+      <RingCard ring={ring} wanted_rim={if @is_stacked { none } else { game.bench.mouth() }}/>
+    </button>
+    // Some rings are the same either way up.
+    if ring.flipped() != ring {
+      <button class="plain flip" aria-label="Flip ring {id + 1}" on.click={game.flip(id)}>
+        <Icon name={icons.arrow_up_down}/>
+      </button>
+    }
+  </li>
+}
+
+fn describe(ring: Ring) -> Text {
+  line = if ring.line is some(cups) { "a line {cups} up" } else { "no line" }
+  "Rim {ring.shape.bottom} below and {ring.shape.top} above. It holds {ring.cups} cups, and has {line}."
+}
+
+// A ring with its rims' sizes over and under it, and its cups beside it.
+pub view RingCard(ring: Ring, wanted_rim: Int? = none) {
+  live height = profile.height([ring])
+
+  <svg viewBox="-165 -105 360 200" aria-hidden="true">
+    <g transform="translate(0 {@height / 2.0})">
+      <Cutaway ring={ring}/>
+      <RimStamp
+        size={ring.shape.top}
+        x={0.0}
+        y={-@height - 28.0}
+        scale={1.45}
+        is_lit={wanted_rim == ring.shape.top}
+      />
+      <RimStamp
+        size={ring.shape.bottom}
+        x={0.0}
+        y={12.0}
+        scale={1.45}
+        is_lit={wanted_rim == ring.shape.bottom}
+      />
+      <CupGauge ring={ring}/>
+    </g>
+  </svg>
+}
+
+// The cups that a ring holds. If it has a line, those over it and under it are counted apart.
+view CupGauge(ring: Ring) {
+  live x = profile.widest(profile.of_ring(ring)) + 42.0
+
+  if ring.line is some(under) and profile.painted_line(ring) is some(line) {
+    <g class="split" transform="translate({@x} {line.y})">
+      <text class="cups" y="-21">"{ring.cups - under}"</text>
+      <path d="M -19 0 h 38"/>
+      <text class="cups" y="23">"{under}"</text>
+      <text class="unit" y="48">"cups"</text>
+    </g>
+  } else {
+    <g transform="translate({@x} {-profile.height([ring]) / 2.0})">
+      <text class="cups" y="-6">"{ring.cups}"</text>
+      <text class="unit" y="19">"cups"</text>
+    </g>
+  }
+}

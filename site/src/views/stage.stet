@@ -1,0 +1,72 @@
+// The niche where the urn stands on the potter's wheel.
+import ../game
+import ../pictures/cutaway { Cutaway, RimStamp }
+import ../pictures/profile
+import ../rules/pouring
+import ../rules/ring { Ring }
+
+// The tallest that an urn is drawn, which leaves room over it for a jug.
+const headroom = 470.0
+
+// The zoom suits the potter's urn, so that it only changes if the player builds a taller one.
+live zoom = min(1.35, headroom / max(profile.height(game.puzzle.design), profile.height(game.urn)))
+
+pub view Stage() {
+  <svg class="stage" viewBox="-260 -600 520 650" role="img" aria-label="The urn">
+    <g class="zoom" style.scale="{@zoom}">
+      <Wheel/>
+      if game.urn.first() is some(lowest) { <Floor ring={lowest}/> }
+      for at, id in game.bench.stack key id {
+        <g transform="translate(0 {-profile.height(game.urn[..at])})">
+          <g class="stacked-ring" on.click={game.take_off(id)}><Cutaway ring={game.urn[at]}/></g>
+        </g>
+      }
+      <Measurements urn={game.urn}/>
+    </g>
+  </svg>
+}
+
+view Wheel() {
+  <g class="wheel" transform="translate(0 10)">
+    <path class="wheel-side" d="M -165 0 v 14 a 165 25 0 0 0 330 0 v -14 Z"/>
+    <ellipse class="wheel-top" rx="165" ry="25"/>
+    for radius in [50.0, 90.0, 130.0] key "{radius}" {
+      <ellipse class="groove" rx={radius} ry={radius * profile.tilt}/>
+    }
+  </g>
+}
+
+// A slab of clay closes the bottom of the first ring.
+view Floor(ring: Ring) {
+  live rim = profile.of_ring(ring)[0]
+  live half_width = @rim.radius + cutaway.wall_thickness
+
+  <path class="floor" d={@rim.half(:far_side)}/>
+  <rect class="slab" x={-@half_width} width={2.0 * @half_width} height="10" rx="2"/>
+}
+
+// The size of the mouth is on the left, and the level of each line is on the right. These stay the
+// same size at any zoom.
+view Measurements(urn: [Ring]) {
+  for at, ring in urn key at {
+    if profile.painted_line(ring, base: profile.height(urn[..at])) is some(line) {
+      <g
+        class="line-tag"
+        transform="translate({line.radius + cutaway.wall_thickness} {line.y}) scale({1.0 / @zoom})"
+      >
+        <path d="M 4 0 h 22"/>
+        <rect x="26" y="-14" width="44" height="28" rx="6"/>
+        <text x="48">"{pouring.line_level(urn, at) else 0}"</text>
+      </g>
+    }
+  }
+  if urn.last() is some(ring) {
+    <RimStamp
+      size={ring.shape.top}
+      x={0.0}
+      y={-profile.height(urn) - F64(ring.shape.top) * 3.0 - 8.0 / @zoom}
+      scale={1.1 / @zoom}
+      is_lit
+    />
+  }
+}
