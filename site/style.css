@@ -18,6 +18,8 @@
   --cobalt: #2149b0;
   --pale-cobalt: #a9c4ff;
   --cream: #f7ecd9;
+  --met: #1d7a48;
+  --missed: #b92d2d;
   --gold: #f4c453;
 }
 
@@ -60,6 +62,23 @@ main { display: grid; grid-template-columns: minmax(0, 5fr) minmax(0, 6fr); gap:
   box-shadow: inset 0 10px 40px rgb(0 0 0 / 0.5), 0 0 0 6px var(--molding);
   color: var(--cream);
 }
+
+.message {
+  z-index: 1;
+  display: grid;
+  place-items: center;
+  min-height: 3.9rem;
+  margin: 0;
+  padding: 0.4rem 1.25rem;
+  background: rgb(6 18 22 / 0.72);
+  font-size: 1.02rem;
+  line-height: 1.35;
+  text-align: center;
+  text-wrap: balance;
+}
+
+.table { display: flex; align-items: end; gap: 1rem; margin-bottom: 0.6rem }
+.pour { height: 3rem; padding-inline: 1.3rem; font-size: 1.1rem }
 
 .bench { display: flex; flex-direction: column; gap: 0.7rem; min-width: 0 }
 h2 { margin: 0; font-family: var(--font-heading); font-size: 1.8rem }

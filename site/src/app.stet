@@ -1,5 +1,7 @@
+import icons { Icon }
 import ./game
 import ./pictures/cutaway { Glazes }
+import ./views/jug_row { JugRow }
 import ./views/shelf { Shelf }
 import ./views/stage { Stage }
 
@@ -8,9 +10,18 @@ view Page() {
     <Glazes/>
     <header><h1>"The Measuring Urn"</h1></header>
     <main>
-      <section class="niche" aria-label="The wheel"><Stage/></section>
+      <section class="niche" aria-label="The wheel">
+        <Stage/>
+        <p class="message" role="status">{game.message}</p>
+      </section>
       <section class="bench" aria-label="The bench">
         <h2>{game.puzzle.name}</h2>
+        <div class="table">
+          <JugRow/>
+          <button class="primary pour" disabled={not game.can_pour} on.click={game.pour_jugs()}>
+            <Icon name={icons.droplets}/>"Pour"
+          </button>
+        </div>
         <Shelf/>
       </section>
     </main>

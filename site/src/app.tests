@@ -1,4 +1,5 @@
 import test_tabs { css, open_tab }
+import ./playing { message, stack }
 
 with test_tabs
 
@@ -17,14 +18,28 @@ test "each ring shows its rims, and its cups over and under its line" {
 
 test "the urn shows its mouth, and the cups under each line" {
   tab = open_tab("/")
-  for ring in [1, 3, 2] { tab.click("Stack ring {ring}") }
+  stack(tab, [1, 3, 2])
   expect tab.texts(css(".line-tag")) == ["4", "14"]
   expect tab.texts(css(".stage .rim-stamp")) == ["5"]
 }
 
 test "a ring comes off with those that are over it" {
   tab = open_tab("/")
-  for ring in [1, 3, 2] { tab.click("Stack ring {ring}") }
+  stack(tab, [1, 3, 2])
   tab.click("Take off ring 3")
   expect tab.count(css(".stacked-ring")) == 1 and tab.is_visible("Stack ring 2")
+}
+
+test "a move that would break a joint is refused, with the reason" {
+  tab = open_tab("/")
+  stack(tab, [2, 1])
+  expect message(tab) == "That ring won't join. It has no rim of 5."
+  expect tab.count(css(".stacked-ring")) == 1 and tab.count(css(".misfit")) == 2
+
+  tab.click("Flip ring 2")
+  stack(tab, [1])
+  expect message(tab) == "The urn holds 13 cups. It has a line for each jug, so try a pour."
+  tab.click("Flip ring 1")
+  expect message(tab) == "Flipped there, its rims wouldn't join. Take it off first."
+  expect tab.texts(css(".line-tag")) == ["5", "9"]
 }

@@ -50,6 +50,13 @@ fn part_of(ring: Ring, base: F64, low: F64, high: F64) -> Profile {
 // A whole ring, whose bottom rim is `base` above the origin.
 pub fn of_ring(ring: Ring, base: F64 = 0.0) -> Profile { part_of(ring, base, 0.0, 1.0) }
 
+pub fn of_urn(urn: [Ring]) -> Profile {
+  var circles = List<Circle>()
+  for at, ring in urn { circles.append(of_ring(ring, base: height(urn[..at]))) }
+
+  circles
+}
+
 pub fn painted_line(ring: Ring, base: F64 = 0.0) -> Circle? {
   circle_in(ring, base, ring.rise((try ring.line) * drops_in_a_cup))
 }

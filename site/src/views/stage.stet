@@ -2,8 +2,10 @@
 import ../game
 import ../pictures/cutaway { Cutaway, RimStamp }
 import ../pictures/profile
+import ../pour
 import ../rules/pouring
-import ../rules/ring { Ring }
+import ../rules/ring { Ring, drops_in_a_cup }
+import ./pouring_jug { Contents, PouringJug }
 
 // The tallest that an urn is drawn, which leaves room over it for a jug.
 const headroom = 470.0
@@ -21,7 +23,13 @@ pub view Stage() {
           <g class="stacked-ring" on.click={game.take_off(id)}><Cutaway ring={game.urn[at]}/></g>
         </g>
       }
-      <Measurements urn={game.urn}/>
+      <Contents/>
+      <LineTags urn={game.urn}/>
+      if pour.phase is :pouring(jug) {
+        <PouringJug key={jug} jug={jug} zoom={@zoom}/>
+      } else if game.bench.mouth() is some(size) {
+        <MouthStamp size={size}/>
+      }
     </g>
   </svg>
 }
@@ -45,28 +53,35 @@ view Floor(ring: Ring) {
   <rect class="slab" x={-@half_width} width={2.0 * @half_width} height="10" rx="2"/>
 }
 
-// The size of the mouth is on the left, and the level of each line is on the right. These stay the
-// same size at any zoom.
-view Measurements(urn: [Ring]) {
+// The level of each line. A tag is the same size at any zoom.
+view LineTags(urn: [Ring]) {
   for at, ring in urn key at {
-    if profile.painted_line(ring, base: profile.height(urn[..at])) is some(line) {
-      <g
-        class="line-tag"
-        transform="translate({line.radius + cutaway.wall_thickness} {line.y}) scale({1.0 / @zoom})"
-      >
-        <path d="M 4 0 h 22"/>
-        <rect x="26" y="-14" width="44" height="28" rx="6"/>
-        <text x="48">"{pouring.line_level(urn, at) else 0}"</text>
-      </g>
-    }
+    line = profile.painted_line(ring, base: profile.height(urn[..at])) else continue
+    level = pouring.line_level(urn, at) else continue
+    if pour.drops > level * drops_in_a_cup { <path class="drowned-line" d={line.half(:straight)}/> }
+    <g
+      class="line-tag"
+      class.met={is_met(level)}
+      transform="translate({line.radius + cutaway.wall_thickness} {line.y}) scale({1.0 / @zoom})"
+    >
+      <path d="M 4 0 h 22"/>
+      <rect x="26" y="-14" width="44" height="28" rx="6"/>
+      <text x="48">"{level}"</text>
+    </g>
   }
-  if urn.last() is some(ring) {
-    <RimStamp
-      size={ring.shape.top}
-      x={0.0}
-      y={-profile.height(urn) - F64(ring.shape.top) * 3.0 - 8.0 / @zoom}
-      scale={1.1 / @zoom}
-      is_lit
-    />
+}
+
+fn is_met(level: Int) -> Bool {
+  jugs = game.puzzle.jugs
+  for jug in 0..jugs.size {
+    if pouring.stop(jugs, jug) == level { return pour.state_of(jug) == :met }
   }
+
+  false
+}
+
+view MouthStamp(size: Int) {
+  live far_rim = profile.height(game.urn) + F64(size) * profile.unit / 2.0 * profile.tilt
+
+  <RimStamp size={size} x={0.0} y={-@far_rim - 8.0 / @zoom} scale={1.1 / @zoom} is_lit/>
 }

@@ -1,0 +1,79 @@
+import test_tabs { css, open_tab, wait }
+import ./playing { message, pour_all, stack }
+
+with test_tabs
+
+test "each jug shows what it holds, and the level that it reaches" {
+  tab = open_tab("/")
+  expect tab.texts(css(".jugs text")) == ["4", "10"]
+  expect tab.texts(css(".jugs .stop")) == ["to 4", "to 14"]
+  expect tab.is_disabled("Pour")
+}
+
+test "an urn that meets every line wins" {
+  tab = open_tab("/")
+  stack(tab, [1, 3, 2])
+  expect message(tab) == "The urn holds 19 cups. It has a line for each jug, so try a pour."
+  pour_all(tab)
+  expect message(tab) == "Every pour ended on a line." and tab.count(css(".jug-met")) == 2
+}
+
+test "the pouring ends at the first jug that misses" {
+  tab = open_tab("/")
+  stack(tab, [3, 2])
+  pour_all(tab)
+  expect message(tab) == "The honey jug stopped at 4 cups, 4 under the line at 8."
+  expect tab.count(css(".band")) == 1 and tab.count(css(".spill")) == 0
+  expect tab.count(css(".jug-missed")) == 1 and tab.count(css(".jug-full")) == 1
+}
+
+test "a pour can pass a line, or have none to meet" {
+  tab = open_tab("/")
+  stack(tab, [2])
+  pour_all(tab)
+  expect message(tab) == "The honey jug stopped at 4 cups, 2 over the line at 2."
+  tab.click("Take off ring 2")
+  stack(tab, [3])
+  pour_all(tab)
+  expect message(tab) == "The honey jug stopped at 4 cups, with no line to meet."
+}
+
+test "a jug spills if the urn is too small" {
+  tab = open_tab("/")
+  stack(tab, [1, 2])
+  pour_all(tab)
+  expect message(tab) == "The wine jug spilled 1 cup. The urn holds only 13."
+  expect tab.count(css(".spill")) == 1 and tab.texts(css(".line-tag.met")) == ["4"]
+}
+
+test "a band is drawn in its jug's color, at the height that its volume gives" {
+  tab = open_tab("/")
+  stack(tab, [3])
+  pour_all(tab)
+
+  // Four cups in a straight ring 4 wide stand 4 × 5 ÷ 16 units high. That's 50 in the picture,
+  // which comes to 49.9 in whole slices.
+  expect tab.attribute(css(".band"), "fill") == "#f2b134"
+  expect (tab.attribute(css(".band"), "d") else "").contains("L -80.0 -49.9 L 80.0 -49.9")
+}
+
+test "changing the urn during a pour drains it, and the pour never wins" {
+  tab = open_tab("/")
+  stack(tab, [1, 3, 2])
+  tab.click("Pour")
+  wait(2s)
+  expect message(tab) == "Pouring the wine jug…" and tab.is_disabled("Pour")
+  tab.click("Take off ring 2")
+  wait(5s)
+  expect message(tab) == "The urn holds 12 cups. The next ring needs a rim of 4."
+  expect tab.count(css(".band")) == 0 and tab.is_enabled("Pour")
+}
+
+test "pouring again starts from an empty urn" {
+  tab = open_tab("/")
+  stack(tab, [3, 2])
+  pour_all(tab)
+  first_band = tab.attribute(css(".band"), "d")
+  pour_all(tab)
+  expect tab.attribute(css(".band"), "d") == first_band
+}

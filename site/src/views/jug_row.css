@@ -1,0 +1,26 @@
+.jugs { display: flex; flex: 1; gap: 0.3rem; min-width: 0; margin: 0; padding: 0; list-style: none }
+
+li { display: grid; flex: 0 1 5.6rem; justify-items: center; gap: 0.3rem; min-width: 0; margin: 0 }
+svg { width: 100%; overflow: visible }
+text { fill: #26140a; font-size: 25px; font-weight: 700 }
+
+.pot { transition: opacity 0.3s }
+.jug-tipped .pot { opacity: 0.15 }
+.jug-tipped text { fill: var(--ink) }
+
+.stop {
+  display: inline-flex;
+  align-items: center;
+  gap: 0.25em;
+  margin-right: 7%;
+  padding: 0 0.5em;
+  border-radius: 0.35rem;
+  background: var(--cobalt);
+  color: #fff;
+  font-weight: 700;
+  white-space: nowrap;
+  transition: background 0.2s;
+}
+.stop small { color: inherit; font-weight: 400 }
+.jug-met .stop { background: var(--met) }
+.jug-missed .stop { background: var(--missed) }

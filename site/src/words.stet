@@ -1,0 +1,39 @@
+// The sentences that tell the player how things stand.
+import ./pictures/liquids
+import ./rules/bench { Bench }
+import ./rules/pouring
+import ./rules/ring { Cups, Ring }
+
+pub fn cups(count: Int) -> Text { count.with_noun("cup", "cups") }
+
+pub fn jug_name(jug: Size) -> Text { "{liquids.in_jug(jug).name} jug" }
+
+pub fn while_building(bench: Bench, jugs: [Cups]) -> Text {
+  mouth = bench.mouth() else return "Pick a ring from the shelf to begin the urn."
+  urn = bench.urn()
+  holds = "The urn holds {cups(pouring.capacity(urn))}."
+  if pouring.lines(urn).size == jugs.size {
+    return "{holds} It has a line for each jug, so try a pour."
+  }
+
+  for id in 0..bench.rings.size {
+    if bench.fitted(id) is not none { return "{holds} The next ring needs a rim of {mouth}." }
+  }
+
+  "{holds} No ring on the shelf has a rim of {mouth}."
+}
+
+pub fn miss(urn: [Ring], jugs: [Cups], jug: Size) -> Text {
+  level = pouring.stop(jugs, jug)
+  if pouring.landing(urn, level) == :spilled {
+    holds = pouring.capacity(urn)
+    return "The {jug_name(jug)} spilled {cups(level - holds)}. The urn holds only {holds}."
+  }
+
+  // A line that an earlier jug met isn't one that this jug could have been meant for.
+  unmet = pouring.lines(urn).filter(line => line > level - jugs[jug])
+  stopped = "The {jug_name(jug)} stopped at {cups(level)}"
+  nearest =
+    unmet.min_by(line => (line - level).abs()) else return "{stopped}, with no line to meet."
+  "{stopped}, {(nearest - level).abs()} {if level < nearest { "under" } else { "over" }} the line at {nearest}."
+}
