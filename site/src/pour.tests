@@ -77,3 +77,29 @@ test "pouring again starts from an empty urn" {
   pour_all(tab)
   expect tab.attribute(css(".band"), "d") == first_band
 }
+
+test "the winning urn turns with a band for each jug, until it's changed" {
+  tab = open_tab("/")
+  stack(tab, [1, 3, 2])
+  pour_all(tab)
+  expect tab.count(css(".fired .band")) == 2
+
+  before = tab.attribute(css(".wheel-mark:first-child"), "cx")
+  wait(1s)
+  expect tab.attribute(css(".wheel-mark:first-child"), "cx") != before
+
+  tab.click("Flip ring 2")
+  expect tab.count(css(".fired")) == 1
+  tab.click("Take off ring 2")
+  expect tab.count(css(".fired")) == 0 and tab.count(css(".stacked-ring")) == 2
+}
+
+test "the urn stands still for someone who has asked for less motion" {
+  tab = open_tab("/")
+  tab.set_reduced_motion(true)
+  stack(tab, [1, 3, 2])
+  pour_all(tab)
+  before = tab.attribute(css(".wheel-mark:first-child"), "cx")
+  wait(1s)
+  expect before is not none and tab.attribute(css(".wheel-mark:first-child"), "cx") == before
+}

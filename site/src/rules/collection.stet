@@ -129,7 +129,7 @@ const patterns: List<Pattern> = [
     spares: [Ring(5, 4, cups: 11, belly: 1), Ring(3, 5, cups: 8, belly: 1), Ring(3, 4, cups: 6)],
   },
   Pattern {
-    name: "The Measuring Urn",
+    name: "The Great Urn",
     design: [
       Ring(5, 3, cups: 5),
       Ring(3, 3, cups: 5, belly: 1),

@@ -10,17 +10,15 @@
   background: linear-gradient(#3f2a1d, #54392a);
   box-shadow: inset 0 6px 18px rgb(0 0 0 / 0.4), 0 0 0 6px var(--molding);
 }
-.shelf.crowded { grid-template-columns: repeat(4, 1fr) }
 
 li { position: relative; margin: 0; padding: 0.3rem 0 0.6rem }
 
 /* The first place in each row draws the plank for all of it, so a short row has a whole plank. */
-.shelf:not(.crowded) li:nth-child(3n + 1)::after,
-.shelf.crowded li:nth-child(4n + 1)::after {
+li:nth-child(3n + 1)::after {
   content: "";
   position: absolute;
   inset: auto auto 0 0;
-  width: 400%;
+  width: 300%;
   height: 0.55rem;
   background: var(--plank);
   box-shadow: 0 5px 7px -3px rgb(0 0 0 / 0.6);
@@ -30,7 +28,7 @@ li { position: relative; margin: 0; padding: 0.3rem 0 0.6rem }
 .ring:focus-visible, .flip:focus-visible { outline: 2px solid var(--gold); outline-offset: -2px }
 .ring:hover { background: rgb(255 255 255 / 0.08) }
 svg { display: block; width: 100%; height: auto; overflow: visible; transition: opacity 0.2s, filter 0.2s }
-.misfit .ring svg { opacity: 0.62; filter: saturate(0.45) }
+.misfit .ring svg { opacity: 0.78; filter: saturate(0.6) }
 .stacked .ring svg { opacity: 0.17; filter: grayscale(1) }
 
 .cups { fill: var(--cream); font-size: 34px; font-weight: 700 }
@@ -40,7 +38,7 @@ svg { display: block; width: 100%; height: auto; overflow: visible; transition: 
 
 .flip {
   position: absolute;
-  inset: auto auto 0.75rem 0.2rem;
+  inset: auto auto 0.8rem 0.4rem;
   display: grid;
   place-items: center;
   width: 1.9rem;
@@ -51,4 +49,5 @@ svg { display: block; width: 100%; height: auto; overflow: visible; transition: 
   color: var(--cream);
   cursor: pointer;
 }
+.flip.stuck { opacity: 0.25 }
 .flip:hover { background: var(--gold); color: #3a1d0c }

@@ -7,7 +7,7 @@ import ../rules/bench { RingId }
 import ../rules/ring { Ring }
 
 pub view Shelf() {
-  <ul class="shelf" class.crowded={game.bench.rings.size > 9} aria-label="Rings">
+  <ul class="shelf" aria-label="Rings">
     for id, ring in game.bench.rings key id { <Place id={id} ring={ring}/> }
   </ul>
 }
@@ -27,7 +27,12 @@ view Place(id: RingId, ring: Ring) {
     </button>
     // Some rings are the same either way up.
     if ring.flipped() != ring {
-      <button class="plain flip" aria-label="Flip ring {id + 1}" on.click={game.flip(id)}>
+      <button
+        class="plain flip"
+        class.stuck={not game.bench.can_flip(id)}
+        aria-label="Flip ring {id + 1}"
+        on.click={game.flip(id)}
+      >
         <Icon name={icons.arrow_up_down}/>
       </button>
     }

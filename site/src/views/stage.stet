@@ -6,32 +6,38 @@ import ../pour
 import ../rules/pouring
 import ../rules/ring { Ring, drops_in_a_cup }
 import ./pouring_jug { Contents, PouringJug }
+import ./turning_urn { TurningUrn }
 
-// The tallest that an urn is drawn, which leaves room over it for a jug.
-const headroom = 470.0
+// The tallest that an urn is drawn. Until it's finished, there has to be room over it for a jug.
+live headroom = if pour.phase == :won { 540.0 } else { 465.0 }
 
 // The zoom suits the potter's urn, so that it only changes if the player builds a taller one.
-live zoom = min(1.35, headroom / max(profile.height(game.puzzle.design), profile.height(game.urn)))
+live zoom = min(1.35, @headroom / max(profile.height(game.puzzle.design), profile.height(game.urn)))
 
 pub view Stage() {
   <svg class="stage" viewBox="-260 -600 520 650" role="img" aria-label="The urn">
     <g class="zoom" style.scale="{@zoom}">
       <Wheel/>
-      if game.urn.first() is some(lowest) { <Floor ring={lowest}/> }
-      for at, id in game.bench.stack key id {
-        <g transform="translate(0 {-profile.height(game.urn[..at])})">
-          <g class="stacked-ring" on.click={game.take_off(id)}><Cutaway ring={game.urn[at]}/></g>
-        </g>
-      }
-      <Contents/>
-      <LineTags urn={game.urn}/>
-      if pour.phase is :pouring(jug) {
-        <PouringJug key={jug} jug={jug} zoom={@zoom}/>
-      } else if game.bench.mouth() is some(size) {
-        <MouthStamp size={size}/>
-      }
+      if pour.phase == :won { <TurningUrn/> } else { <OpenUrn/> }
     </g>
   </svg>
+}
+
+// The urn while it's being built and tried, with its near half cut away.
+view OpenUrn() {
+  if game.urn.first() is some(lowest) { <Floor ring={lowest}/> }
+  for at, id in game.bench.stack key id {
+    <g transform="translate(0 {-profile.height(game.urn[..at])})">
+      <g class="stacked-ring" on.click={game.take_off(id)}><Cutaway ring={game.urn[at]}/></g>
+    </g>
+  }
+  <Contents/>
+  <LineTags urn={game.urn}/>
+  if pour.phase is :pouring(jug) {
+    <PouringJug key={jug} jug={jug} zoom={@zoom}/>
+  } else if game.bench.mouth() is some(size) {
+    <MouthStamp size={size}/>
+  }
 }
 
 view Wheel() {
