@@ -63,19 +63,18 @@ main { display: grid; grid-template-columns: minmax(0, 5fr) minmax(0, 6fr); gap:
   color: var(--cream);
 }
 
-.message {
+.niche footer {
   z-index: 1;
-  display: grid;
-  place-items: center;
-  min-height: 3.9rem;
-  margin: 0;
+  display: flex;
+  align-items: center;
+  gap: 1rem;
+  min-height: 4.2rem;
   padding: 0.4rem 1.25rem;
-  background: rgb(6 18 22 / 0.72);
-  font-size: 1.02rem;
-  line-height: 1.35;
-  text-align: center;
-  text-wrap: balance;
+  background: rgb(6 18 22 / 0.8);
 }
+
+.message { flex: 1; margin: 0; font-size: 1.02rem; line-height: 1.3; text-align: center; text-wrap: balance }
+.button.next { flex: none; border: 0; background: var(--gold); color: #3a1d0c; font-weight: 700 }
 
 .table { display: flex; align-items: end; gap: 1rem; margin-bottom: 0.6rem }
 .pour { height: 3rem; padding-inline: 1.3rem; font-size: 1.1rem }

@@ -1,12 +1,19 @@
 // The puzzle that's being played, and the moves that the player can make in it.
+import router
 import ./pour
+import ./progress
 import ./rules/bench { Bench, RingId }
-import ./rules/collection
+import ./rules/choice { Choice }
+import ./rules/solver
 import ./words
 
-pub var puzzle = collection.numbered(1)
+pub var chosen = Choice.numbered(1)
+pub var puzzle = @chosen.puzzle()
 pub var bench = Bench(@puzzle.pile)
 pub live urn = @bench.urn()
+
+live ways = solver.winning_urns(Bench(@puzzle.pile), @puzzle.jugs).size
+live ways_found = solver.count_ways(progress.wins(@chosen) + [@urn])
 
 // Why the last move was refused. The next one clears it.
 var notice: Text? = none
@@ -15,14 +22,36 @@ pub live message: Text = @notice else match pour.phase {
   :dry => words.while_building(@bench, @puzzle.jugs)
   :pouring(jug) => "Pouring the {words.jug_name(jug)}…"
   :missed(jug) => words.miss(@urn, @puzzle.jugs, jug)
-  :won => "Every pour ended on a line."
+  :won => words.win(@puzzle.is_potters_shape(@urn), @ways_found, @ways)
+}
+
+// The address says which puzzle is open, so that it can be shared, and Back works.
+task follow_address {
+  restart on router.url
+
+  if choice.parse(router.query("urn") else "") is some(asked) {
+    open(asked)
+  } else {
+    router.replace("?urn={(progress.last_played() else Choice.numbered(1)).code()}")
+  }
+}
+
+// A puzzle opens as it was left, or else with the urn that last won it.
+fn open(asked: Choice) {
+  drain()
+  @chosen = asked
+  @puzzle = asked.puzzle()
+  wins = progress.wins(asked)
+  move_to(Bench.rebuilt(@puzzle.pile, progress.on_wheel(asked) else (wins.last() else [])))
+  if wins.has(@urn) { pour.skip_to_win() }
 }
 
 // Every move comes through here, so no liquid is ever left in an urn that has changed.
 fn move_to(take next: Bench) {
   @notice = none
-  if next.urn() != @urn { pour.drain() }
+  if next.urn() != @urn { drain() }
   @bench = next
+  progress.keep_on_wheel(@chosen, @urn)
 }
 
 pub fn add(id: RingId) {
@@ -50,10 +79,17 @@ pub fn take_off(id: RingId) {
   move_to(next)
 }
 
-pub live can_pour = not @urn.is_empty() and not pour.start.running
+pub live can_pour = not @urn.is_empty() and not pour_jugs.running
 
-pub fn pour_jugs() {
-  if not @can_pour { return }
+pub action pour_jugs() {
+  skip if running
+
+  if @urn.is_empty() { return }
   @notice = none
-  pour.start(@urn, @puzzle.jugs)
+  if await pour.play(@urn, @puzzle.jugs) { progress.keep_win(@chosen, @urn) }
+}
+
+fn drain() {
+  pour_jugs.stop()
+  pour.drain()
 }

@@ -13,10 +13,8 @@ pub var is_flowing = false
 // This is as long as a jug takes to tip, in views/pouring_jug.css.
 const tipping_time = 350ms
 
-// The pouring ends at the first jug that misses.
-pub action start(urn: List<Ring>, jugs: List<Cups>) {
-  skip if running
-
+// The pouring ends at the first jug that misses. Returns whether the urn won.
+pub fn play(urn: List<Ring>, jugs: List<Cups>) -> Bool {
   @drops = 0
   miss = pouring.first_miss(urn, jugs)
   for jug, cups in jugs {
@@ -26,11 +24,12 @@ pub action start(urn: List<Ring>, jugs: List<Cups>) {
     await sleep(tipping_time)
     if miss == some(jug) {
       @phase = :missed(jug)
-      return
+      return false
     }
   }
 
   @phase = :won
+  true
 }
 
 fn empty_jug(cups: Cups) {
@@ -50,11 +49,13 @@ fn empty_jug(cups: Cups) {
 }
 
 pub fn drain() {
-  start.stop()
   @phase = :dry
   @drops = 0
   @is_flowing = false
 }
+
+// For an urn that has won before, and needn't be poured again.
+pub fn skip_to_win() { @phase = :won }
 
 pub type JugState = full | tipped | met | missed
 

@@ -15,7 +15,8 @@ test "an urn that meets every line wins" {
   stack(tab, [1, 3, 2])
   expect message(tab) == "The urn holds 19 cups. It has a line for each jug, so try a pour."
   pour_all(tab)
-  expect message(tab) == "Every pour ended on a line." and tab.count(css(".jug-met")) == 2
+  expect message(tab) == "It measures true, just as the potter meant."
+    and tab.count(css(".jug-met")) == 2
 }
 
 test "the pouring ends at the first jug that misses" {

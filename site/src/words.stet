@@ -37,3 +37,14 @@ pub fn miss(urn: [Ring], jugs: [Cups], jug: Size) -> Text {
     unmet.min_by(line => (line - level).abs()) else return "{stopped}, with no line to meet."
   "{stopped}, {(nearest - level).abs()} {if level < nearest { "under" } else { "over" }} the line at {nearest}."
 }
+
+pub fn win(is_potters_shape: Bool, found: Int, ways: Int) -> Text {
+  praise = if is_potters_shape {
+    "It measures true, just as the potter meant."
+  } else {
+    "It measures true, in a shape that the potter never thought of!"
+  }
+
+  if ways == 1 { return praise }
+  "{praise} You've found {found} of the {ways} ways."
+}

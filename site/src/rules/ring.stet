@@ -1,5 +1,6 @@
 // A ring holds a whole number of cups, and its line is painted at a whole number too. The potter
 // gets that right by throwing each ring to just the height that its shape needs.
+import json { Json }
 import ./shape { Belly, Rim, Shape }
 
 pub type Cups = Int where 1 <= it <= 20
@@ -12,6 +13,7 @@ const cup_height = 5.0
 
 // `line` is how many cups lie under the painted line, if the ring has one.
 pub data Ring { shape: Shape, cups: Cups, line: Cups? = none } where (line else 0) < cups
+Ring is Json
 
 pub fn Ring.new(bottom: Rim, top: Rim, cups: Cups, belly: Belly = 0, line: Cups? = none) -> Ring {
   Ring { shape: Shape { bottom, top, belly }, cups, line }

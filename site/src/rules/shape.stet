@@ -1,4 +1,5 @@
 // The geometry of a round ring. It's all in whole numbers, so that it can be proved exactly.
+import json { Json }
 
 // The width across a rim.
 pub type Rim = Int where 2 <= it <= 6
@@ -12,6 +13,7 @@ pub type Slice = Int where 0 <= it <= slices
 
 // The wall is a parabola from one rim to the other, spun round the ring's axis.
 pub data Shape { bottom: Rim, top: Rim, belly: Belly = 0 }
+Shape is Json
 
 pub fn Shape.flipped(self) -> Shape { Shape { bottom: @top, top: @bottom, belly: @belly } }
 

@@ -57,3 +57,14 @@ pub fn hint(bench: Bench, jugs: [Cups]) -> Hint {
 
   :cut_down_to(0)
 }
+
+// How many different ways of winning these are. Plain rings over the last line don't make a new
+// one.
+pub fn count_ways(urns: [List<Ring>]) -> Int {
+  var ways = Set<List<Ring>>()
+  for urn in urns {
+    if urn.find_last_where(ring => ring.is_painted()) is some(last) { ways.add(urn[..=last]) }
+  }
+
+  ways.size
+}

@@ -76,3 +76,9 @@ test "a hint takes off only the rings that are in the way" {
   skips_the_middle = Bench.rebuilt(beaker.pile, [beaker.design[0], beaker.design[2]])
   expect hint(skips_the_middle, beaker.jugs) == :cut_down_to(1)
 }
+
+test "a plain ring on top isn't another way to win" {
+  design = collection.numbered(1).design
+  expect count_ways([design, design + [Ring(5, 5, cups: 9)]]) == 1
+  expect count_ways([design, [Ring(3, 3, cups: 5, line: 4)]]) == 2
+}

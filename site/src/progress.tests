@@ -1,0 +1,87 @@
+import test_tabs { css, open_tab, wait }
+import ./playing { message, pour_all, stack }
+
+with test_tabs
+
+test "the address chooses the puzzle, and a bad one falls back on the last that was played" {
+  tab = open_tab("/")
+  expect tab.address() == "/?urn=1"
+  tab.visit("/?urn=3")
+  expect tab.texts(css("h2")) == ["The Goblet"] and tab.texts(css(".jugs text")) == ["3", "7", "11"]
+  for address in ["/", "/?urn=13", "/?urn=0", "/?urn=vase"] {
+    tab.visit(address)
+    expect tab.address() == "/?urn=3" and tab.texts(css("h2")) == ["The Goblet"]
+  }
+}
+
+test "an unfinished urn is still on the wheel after a reload, and a win needs its pour" {
+  tab = open_tab("/")
+  stack(tab, [1, 3, 2])
+  tab.reload()
+  expect tab.texts(css(".line-tag")) == ["4", "14"] and tab.count(css(".fired")) == 0
+}
+
+test "a win leads to the next urn, and is still turning when the player comes back" {
+  tab = open_tab("/")
+  stack(tab, [1, 3, 2])
+  pour_all(tab)
+  tab.click("Next urn")
+  expect tab.texts(css("h2")) == ["The Honey Pot"]
+  expect message(tab) == "Pick a ring from the shelf to begin the urn."
+    and not tab.is_visible("Next urn")
+  tab.back()
+  expect tab.texts(css("h2")) == ["The Beaker"] and tab.count(css(".fired .band")) == 2
+}
+
+test "leaving during a pour wins neither puzzle" {
+  tab = open_tab("/")
+  stack(tab, [1, 3, 2])
+  pour_all(tab)
+  tab.click("Next urn")
+  stack(tab, [1])
+  tab.click("Pour")
+  tab.back()
+  wait(10s)
+  expect message(tab) == "It measures true, just as the potter meant."
+  tab.forward()
+  expect tab.count(css(".fired")) == 0 and tab.count(css(".band")) == 0
+}
+
+test "a saved urn counts only as far as the rules allow" {
+  tab = open_tab("/?urn=2")
+  first = `{"shape":{"bottom":3,"top":4},"cups":6,"line":4}`
+  forged = `{"shape":{"bottom":4,"top":4},"cups":12,"line":8}`
+  urn = "\{\"code\":\"1\",\"rings\":[{first},{forged}]}"
+  tab.store(:local, "measuring-urn", "\{\"on_wheel\":{urn},\"wins\":[{urn}]}")
+  tab.visit("/")
+  expect message(tab) == "The urn holds 6 cups. The next ring needs a rim of 4."
+}
+
+test "the game can be played when what's saved is unreadable, or nothing can be saved" {
+  tab = open_tab("/")
+  tab.store(:local, "measuring-urn", "not JSON")
+  tab.set_storage_full(true)
+  tab.reload()
+  stack(tab, [1, 3, 2])
+  pour_all(tab)
+  expect tab.count(css(".fired")) == 1
+}
+
+test "an unexpected shape wins too, and each way is counted once" {
+  tab = open_tab("/?urn=4")
+  unexpected = "It measures true, in a shape that the potter never thought of!"
+
+  // Rings 1 and 2 both hold 8 cups between rims of 3 and 5, but ring 1 has a belly.
+  tab.click("Flip ring 1")
+  stack(tab, [1, 4, 3, 5])
+  for _ in 0..2 {
+    pour_all(tab)
+    expect message(tab) == "{unexpected} You've found 1 of the 2 ways."
+  }
+
+  tab.click("Take off ring 1")
+  tab.click("Flip ring 2")
+  stack(tab, [2, 4, 3, 5])
+  pour_all(tab)
+  expect message(tab) == "It measures true, just as the potter meant. You've found 2 of the 2 ways."
+}
