@@ -80,6 +80,8 @@ main { display: grid; grid-template-columns: minmax(0, 5fr) minmax(0, 6fr); gap:
 .pour { height: 3rem; padding-inline: 1.3rem; font-size: 1.1rem }
 
 .bench { display: flex; flex-direction: column; gap: 0.7rem; min-width: 0 }
+.bench > header { display: flex; align-items: center; justify-content: space-between; gap: 0.5rem }
+.tools { display: flex }
 h2 { margin: 0; font-family: var(--font-heading); font-size: 1.8rem }
 
 @media (prefers-reduced-motion: reduce) {

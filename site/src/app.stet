@@ -1,4 +1,6 @@
 import icons { Icon }
+import widgets/shortcuts
+import ./commands
 import ./game
 import ./pictures/cutaway { Glazes }
 import ./pour
@@ -7,7 +9,12 @@ import ./views/shelf { Shelf }
 import ./views/stage { Stage }
 
 view Page() {
-  <div class="workshop">
+  var keys = shortcuts.Listener()
+
+  <div
+    class="workshop"
+    on.keydown={if @keys.press(event, commands.all) is some(command) { commands.run(command) }}
+  >
     <title>"{game.puzzle.name} · The Measuring Urn"</title>
     <Glazes/>
     <header><h1>"The Measuring Urn"</h1></header>
@@ -24,7 +31,10 @@ view Page() {
         </footer>
       </section>
       <section class="bench" aria-label="The bench">
-        <h2>{game.puzzle.name}</h2>
+        <header>
+          <h2>{game.puzzle.name}</h2>
+          <Tools/>
+        </header>
         <div class="table">
           <JugRow/>
           <button class="primary pour" disabled={not game.can_pour} on.click={game.pour_jugs()}>
@@ -34,5 +44,19 @@ view Page() {
         <Shelf/>
       </section>
     </main>
+  </div>
+}
+
+view Tools() {
+  <div class="tools">
+    <button class="ghost" disabled={not game.can_undo} on.click={game.undo_move()}>
+      <Icon name={icons.undo_2}/>"Undo"
+    </button>
+    <button class="ghost" disabled={game.urn.is_empty()} on.click={game.cut_down_to(0)}>
+      <Icon name={icons.rotate_ccw}/>"Start over"
+    </button>
+    <button class="ghost" disabled={not game.can_hint} on.click={game.take_hint()}>
+      <Icon name={icons.lightbulb}/>"Hint"
+    </button>
   </div>
 }

@@ -1,5 +1,6 @@
 // The puzzle that's being played, and the moves that the player can make in it.
 import router
+import extra/undo
 import ./pour
 import ./progress
 import ./rules/bench { Bench, RingId }
@@ -10,12 +11,13 @@ import ./words
 pub var chosen = Choice.numbered(1)
 pub var puzzle = @chosen.puzzle()
 pub var bench = Bench(@puzzle.pile)
+var history = undo.History<Bench>.new()
 pub live urn = @bench.urn()
 
 live ways = solver.winning_urns(Bench(@puzzle.pile), @puzzle.jugs).size
 live ways_found = solver.count_ways(progress.wins(@chosen) + [@urn])
 
-// Why the last move was refused. The next one clears it.
+// Why the last move was refused, or what a hint did. The next move clears it.
 var notice: Text? = none
 
 pub live message: Text = @notice else match pour.phase {
@@ -42,16 +44,22 @@ fn open(asked: Choice) {
   @chosen = asked
   @puzzle = asked.puzzle()
   wins = progress.wins(asked)
-  move_to(Bench.rebuilt(@puzzle.pile, progress.on_wheel(asked) else (wins.last() else [])))
+  @history.clear()
+  show(Bench.rebuilt(@puzzle.pile, progress.on_wheel(asked) else (wins.last() else [])))
   if wins.has(@urn) { pour.skip_to_win() }
 }
 
-// Every move comes through here, so no liquid is ever left in an urn that has changed.
-fn move_to(take next: Bench) {
+// Every change comes through here, so no liquid is ever left in an urn that has changed.
+fn show(take next: Bench) {
   @notice = none
   if next.urn() != @urn { drain() }
   @bench = next
   progress.keep_on_wheel(@chosen, @urn)
+}
+
+fn move_to(take next: Bench) {
+  if next != @bench { @history.record(@bench) }
+  show(next)
 }
 
 pub fn add(id: RingId) {
@@ -73,12 +81,38 @@ pub fn flip(id: RingId) {
 }
 
 // The rings over it come off too.
-pub fn take_off(id: RingId) {
+pub fn take_off(id: RingId) { cut_down_to(@bench.stack.find(id) else return) }
+
+pub fn cut_down_to(count: Size) {
   var next = @bench
-  next.cut_down_to(@bench.stack.find(id) else return)
+  next.cut_down_to(count)
   move_to(next)
 }
 
+pub live can_undo = @history.can_undo()
+
+pub fn undo_move() {
+  var earlier = @bench
+  if @history.undo(edit earlier) { show(earlier) }
+}
+
+// Makes one move toward a win, which can be undone like any other.
+pub fn take_hint() {
+  if not @can_hint { return }
+  hint = solver.hint(@bench, @puzzle.jugs)
+  explanation = words.hint(hint, @urn.size)
+  var next = @bench
+  match hint {
+    :pour => {}
+    :add(ring) => _ = next.add_like(ring)
+    :cut_down_to(count) => next.cut_down_to(count)
+  }
+
+  move_to(next)
+  @notice = explanation
+}
+
+pub live can_hint = pour.phase is :dry | :missed(_)
 pub live can_pour = not @urn.is_empty() and not pour_jugs.running
 
 pub action pour_jugs() {
@@ -86,7 +120,11 @@ pub action pour_jugs() {
 
   if @urn.is_empty() { return }
   @notice = none
-  if await pour.play(@urn, @puzzle.jugs) { progress.keep_win(@chosen, @urn) }
+  has_won = await pour.play(@urn, @puzzle.jugs)
+
+  // A move that was refused during the pour mustn't hide how it ended.
+  @notice = none
+  if has_won { progress.keep_win(@chosen, @urn) }
 }
 
 fn drain() {

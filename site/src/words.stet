@@ -3,6 +3,7 @@ import ./pictures/liquids
 import ./rules/bench { Bench }
 import ./rules/pouring
 import ./rules/ring { Cups, Ring }
+import ./rules/solver { Hint }
 
 pub fn cups(count: Int) -> Text { count.with_noun("cup", "cups") }
 
@@ -47,4 +48,13 @@ pub fn win(is_potters_shape: Bool, found: Int, ways: Int) -> Text {
 
   if ways == 1 { return praise }
   "{praise} You've found {found} of the {ways} ways."
+}
+
+pub fn hint(given: Hint, stacked: Int) -> Text {
+  match given {
+    :pour => "This urn is right as it stands. Pour!"
+    :add(_) if stacked == 0 => "The potter would begin with this ring."
+    :add(_) => "So far, so good. The potter would add this ring next."
+    :cut_down_to(count) => "That urn couldn't meet every line, so the potter took off {(stacked - count).with_noun("ring", "rings")}."
+  }
 }

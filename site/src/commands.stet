@@ -1,0 +1,23 @@
+// The keyboard's shortcuts.
+import widgets/shortcuts { Command }
+import ./game
+
+pub type Action = pour | flip_top | take_off_top | undo | hint
+
+pub const all: List<Command<Action>> = [
+  Command { id: :pour, label: "Pour the jugs", keys: "p" },
+  Command { id: :flip_top, label: "Flip the top ring", keys: "f" },
+  Command { id: :take_off_top, label: "Take off the top ring", keys: "backspace" },
+  Command { id: :undo, label: "Undo", keys: "mod+z" },
+  Command { id: :hint, label: "Take a hint", keys: "h" },
+]
+
+pub fn run(command: Action) {
+  match command {
+    :pour => game.pour_jugs()
+    :flip_top => game.flip(game.bench.stack.last() else return)
+    :take_off_top => game.take_off(game.bench.stack.last() else return)
+    :undo => game.undo_move()
+    :hint => game.take_hint()
+  }
+}
