@@ -34,6 +34,7 @@
 }
 
 body { background: var(--plaster); color: var(--ink) }
+dialog { background: var(--paper); color: var(--ink) }
 svg text { text-anchor: middle; dominant-baseline: central; user-select: none }
 
 .workshop {
@@ -45,7 +46,9 @@ svg text { text-anchor: middle; dominant-baseline: central; user-select: none }
   padding: 0 1.75rem 1.25rem;
 }
 
-.workshop > header { display: flex; align-items: center; gap: 0.25rem; padding: 0.7rem 0 }
+.masthead { display: flex; align-items: center; gap: 0.4rem; padding: 0.8rem 0 1rem }
+.masthead > button:not(.ghost) { background: var(--paper) }
+.tally { color: var(--faint-ink) }
 h1 { margin: 0 auto 0 0; font-size: 1.55rem }
 
 main { display: grid; grid-template-columns: minmax(0, 5fr) minmax(0, 6fr); gap: 2.25rem }
@@ -55,7 +58,7 @@ main { display: grid; grid-template-columns: minmax(0, 5fr) minmax(0, 6fr); gap:
   top: 1rem;
   display: grid;
   grid-template-rows: minmax(0, 1fr) auto;
-  height: clamp(26rem, 100dvh - 5.25rem, 56rem);
+  height: clamp(26rem, 100dvh - 5.5rem, 56rem);
   overflow: hidden;
   border-radius: 50% 50% 1rem 1rem / 26% 26% 1rem 1rem;
   background: radial-gradient(ellipse 75% 60% at 50% 55%, #2b5a5e, #16343b 70%, #0f252c);

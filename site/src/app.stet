@@ -4,7 +4,9 @@ import ./commands
 import ./game
 import ./pictures/cutaway { Glazes }
 import ./pour
+import ./views/help { Rules }
 import ./views/jug_row { JugRow }
+import ./views/masthead { Masthead }
 import ./views/shelf { Shelf }
 import ./views/stage { Stage }
 
@@ -17,7 +19,7 @@ view Page() {
   >
     <title>"{game.puzzle.name} · The Measuring Urn"</title>
     <Glazes/>
-    <header><h1>"The Measuring Urn"</h1></header>
+    <Masthead/>
     <main>
       <section class="niche" aria-label="The wheel">
         <Stage/>
@@ -42,6 +44,8 @@ view Page() {
           </button>
         </div>
         <Shelf/>
+        // The first piles are small enough to leave room for the rules.
+        if game.puzzle.pile.size <= 4 { <Rules/> }
       </section>
     </main>
   </div>

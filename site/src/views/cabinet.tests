@@ -1,0 +1,38 @@
+import test_tabs { css, open_tab, role }
+import ../playing { pour_all, stack }
+
+with test_tabs
+
+test "the cabinet starts empty, and any urn can be opened from it" {
+  tab = open_tab("/")
+  tab.click("Cabinet")
+  expect tab.is_visible("0 of 12 finished") and tab.count(css(".finished")) == 0
+  expect tab.texts(css(".cabinet li:nth-child(7) small")) == ["7 rings, 4 jugs"]
+  tab.click(css(".cabinet li:nth-child(7) a"))
+  expect tab.texts(css("h2")) == ["The Amphora"] and tab.count(role(:dialog)) == 0
+}
+
+test "a finished urn stays in the cabinet after it's taken apart, and shows in another tab" {
+  tab = open_tab("/")
+  other_tab = open_tab("/?urn=2")
+  stack(tab, [1, 3, 2])
+  pour_all(tab)
+  tab.click("Start over")
+  stack(other_tab, [1])
+  expect other_tab.texts(css(".tally")) == ["1/12"]
+
+  tab.reload()
+  tab.click("Cabinet")
+  expect tab.is_visible("1 of 12 finished")
+  expect tab.count(css(".cabinet li:nth-child(1) .finished .band")) == 2
+}
+
+test "the shortcuts leave the urn alone while the help is open" {
+  tab = open_tab("/")
+  tab.click("How to play")
+  tab.press("h")
+  expect tab.count(css(".stacked-ring")) == 0
+  tab.click("Back to the wheel")
+  tab.press("h")
+  expect tab.count(css(".stacked-ring")) == 1
+}

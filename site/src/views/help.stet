@@ -1,0 +1,32 @@
+import icons { Icon }
+import widgets/dialog
+import widgets/shortcuts
+import ../commands
+
+pub view Rules() {
+  <ol class="rules">
+    <li>
+      <strong>"Stack the rings."</strong>
+      " Pick one to put it on the urn, and pick it again to take it off. Two rings join only where their rims have the same number."
+    </li>
+    <li>
+      <strong>"Flip them."</strong>
+      " The "
+      <Icon name={icons.arrow_up_down}/>
+      " button turns a ring upside down. It holds just as much, but the cups over and under its blue line change places."
+    </li>
+    <li>
+      <strong>"Pour."</strong>
+      " The jugs go in from left to right, and each has to stop exactly on a line. Any shape that meets every line wins, and plain rings may be left over."
+    </li>
+  </ol>
+}
+
+pub view Help(on.close) {
+  <dialog.Dialog aria-label="How to play" on.close={on.close()}>
+    <h2>"How to play"</h2>
+    <Rules/>
+    <shortcuts.Sheet commands={commands.all}/>
+    <footer><button class="primary" on.click={on.close()}>"Back to the wheel"</button></footer>
+  </dialog.Dialog>
+}
