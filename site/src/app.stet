@@ -26,7 +26,7 @@ view Page() {
         <footer>
           <p class="message" role="status">{game.message}</p>
           if pour.phase == :won {
-            <a class="button next" href="?urn={game.chosen.next().code()}">
+            <a class="button next" href="?urn={game.chosen.next(game.next_seed).code()}">
               "Next urn"<Icon name={icons.arrow_right}/>
             </a>
           }

@@ -5,6 +5,7 @@ import ./pour
 import ./progress
 import ./rules/bench { Bench, RingId }
 import ./rules/choice { Choice }
+import ./rules/potter { Seed }
 import ./rules/solver
 import ./words
 
@@ -13,6 +14,9 @@ pub var puzzle = @chosen.puzzle()
 pub var bench = Bench(@puzzle.pile)
 var history = undo.History<Bench>.new()
 pub live urn = @bench.urn()
+
+// The seed of the next fresh pile. It's drawn ahead of time, so that a plain link can lead there.
+pub var next_seed: Seed = 0
 
 live ways = solver.winning_urns(Bench(@puzzle.pile), @puzzle.jugs).size
 live ways_found = solver.count_ways(progress.wins(@chosen) + [@urn])
@@ -44,6 +48,7 @@ fn open(asked: Choice) {
   @chosen = asked
   @puzzle = asked.puzzle()
   wins = progress.wins(asked)
+  @next_seed = Random.below(100_000)
   @history.clear()
   show(Bench.rebuilt(@puzzle.pile, progress.on_wheel(asked) else (wins.last() else [])))
   if wins.has(@urn) { pour.skip_to_win() }

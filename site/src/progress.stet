@@ -14,6 +14,9 @@ SavedUrn is Json
 data Progress { on_wheel: SavedUrn? = none, wins: List<SavedUrn> = [] }
 Progress is Json
 
+// The wins of fresh piles would otherwise add up until the browser's storage was full.
+const most_fresh_wins = 50
+
 live saved = storage.slot("measuring-urn", Progress {})
 
 pub fn last_played() -> Choice? { choice.parse((try @saved.value.on_wheel).code) }
@@ -44,5 +47,10 @@ pub fn keep_win(chosen: Choice, rings: [Ring]) {
   @saved.change(it => {
     it.wins.retain(other => other != urn)
     it.wins.push(urn)
+    if it.wins.count(is_fresh) > most_fresh_wins and it.wins.find_where(is_fresh) is some(oldest) {
+      _ = it.wins.remove(oldest)
+    }
   })
 }
+
+fn is_fresh(urn: SavedUrn) -> Bool { choice.parse(urn.code) is some(:fresh(_, _)) }

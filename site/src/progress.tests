@@ -1,5 +1,6 @@
 import test_tabs { css, open_tab, wait }
 import ./playing { message, pour_all, stack }
+import ./rules/collection
 
 with test_tabs
 
@@ -8,7 +9,7 @@ test "the address chooses the puzzle, and a bad one falls back on the last that 
   expect tab.address() == "/?urn=1"
   tab.visit("/?urn=3")
   expect tab.texts(css("h2")) == ["The Goblet"] and tab.texts(css(".jugs text")) == ["3", "7", "11"]
-  for address in ["/", "/?urn=13", "/?urn=0", "/?urn=vase"] {
+  for address in ["/", "/?urn=13", "/?urn=0", "/?urn=vase", "/?urn=huge-4", "/?urn=small--1"] {
     tab.visit(address)
     expect tab.address() == "/?urn=3" and tab.texts(css("h2")) == ["The Goblet"]
   }
@@ -84,4 +85,18 @@ test "an unexpected shape wins too, and each way is counted once" {
   stack(tab, [2, 4, 3, 5])
   pour_all(tab)
   expect message(tab) == "It measures true, just as the potter meant. You've found 2 of the 2 ways."
+}
+
+test "old wins of fresh piles are forgotten, but never those in the cabinet" {
+  tab = open_tab("/")
+  wins = [SavedUrn { code: "1", rings: collection.numbered(1).design }]
+    + List.filled_by(50, seed => SavedUrn { code: "small-{seed}", rings: [] })
+  tab.store(:local, "measuring-urn", json.encode(Progress { wins }))
+  tab.visit("/?urn=small-777")
+  for _ in 0..9 { tab.press("h") }
+  pour_all(tab)
+
+  kept =
+    json.decode<Progress>(tab.stored(:local, "measuring-urn") else "").wins.map(win => win.code)
+  expect kept.size == 51 and kept[..2] == ["1", "small-1"] and kept.last() == "small-777"
 }

@@ -36,6 +36,11 @@ ol small { color: #b4c9c6 }
 .lump { fill: #a5573a }
 text { fill: var(--cream); font-family: var(--font-heading); font-size: 22px }
 
+nav { display: flex; flex-wrap: wrap; align-items: center; gap: 0.5rem; margin-top: 1rem }
+nav p { flex: 1 1 20rem; margin: 0; color: var(--faint-ink) }
+nav strong { color: var(--ink) }
+nav .button { background: var(--plaster) }
+
 @media (width < 52rem) {
   ol { grid-template-columns: repeat(3, 1fr) }
   strong { font-size: 0.85rem }

@@ -7,6 +7,7 @@ import ../pictures/profile
 import ../progress
 import ../rules/choice { Choice }
 import ../rules/collection { urn_count }
+import ../rules/potter { PileSize }
 import ../rules/ring { Cups, Ring }
 
 live choices = List.filled_by(urn_count, at => Choice.numbered(at + 1))
@@ -24,6 +25,21 @@ pub view Cabinet(on.close) {
     <ol>
       for chosen in @choices key chosen.code() { <Exhibit chosen={chosen} on.open={on.close()}/> }
     </ol>
+    <nav aria-label="Fresh piles">
+      <p>
+        <strong>"The potter never stops."</strong>
+        " Ask for a fresh pile, and send its address to a friend."
+      </p>
+      for size in PileSize.all {
+        <a
+          class="button"
+          href="?urn={Choice.fresh(size, game.next_seed).code()}"
+          on.click={on.close()}
+        >
+          "{size.rings + size.spares} rings"
+        </a>
+      }
+    </nav>
   </dialog.Dialog>
 }
 

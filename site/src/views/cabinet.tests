@@ -36,3 +36,20 @@ test "the shortcuts leave the urn alone while the help is open" {
   tab.press("h")
   expect tab.count(css(".stacked-ring")) == 1
 }
+
+test "a fresh pile can be won, is the same for a friend, and leads to another" {
+  tab = open_tab("/")
+  tab.click("Cabinet")
+  tab.click("9 rings")
+  address = tab.address()
+  expect address.starts_with("/?urn=medium-") and tab.count(css(".shelf li")) == 9
+
+  friend = open_tab(address, browser: "phone")
+  expect friend.texts(css(".shelf li")) == tab.texts(css(".shelf li"))
+
+  for _ in 0..7 { tab.press("h") }
+  pour_all(tab)
+  expect tab.texts(css(".tally")) == ["0/12"]
+  tab.click("Next urn")
+  expect tab.address().starts_with("/?urn=medium-") and tab.address() != address
+}
