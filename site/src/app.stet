@@ -2,8 +2,10 @@ import icons { Icon }
 import widgets/shortcuts
 import ./commands
 import ./game
+import ./hand
 import ./pictures/cutaway { Glazes }
 import ./pour
+import ./views/carried_ring { CarriedRing }
 import ./views/help { Rules }
 import ./views/jug_row { JugRow }
 import ./views/masthead { Masthead }
@@ -15,6 +17,8 @@ view Page() {
 
   <div
     class="workshop"
+    on.keydown.escape={hand.let_go()}
+    on.touchmove={if hand.drag.is_lifted { event.prevent_default() }}
     on.keydown={if @keys.press(event, commands.all) is some(command) { commands.run(command) }}
   >
     <title>"{game.puzzle.name} · The Measuring Urn"</title>
@@ -48,6 +52,7 @@ view Page() {
         if game.puzzle.pile.size <= 4 { <Rules/> }
       </section>
     </main>
+    <CarriedRing/>
   </div>
 }
 

@@ -7,7 +7,7 @@ pub view Rules() {
   <ol class="rules">
     <li>
       <strong>"Stack the rings."</strong>
-      " Pick one to put it on the urn, and pick it again to take it off. Two rings join only where their rims have the same number."
+      " Pick one, or drag it to the wheel. Pick it again to take it off. Two rings join only where their rims have the same number."
     </li>
     <li>
       <strong>"Flip them."</strong>

@@ -1,6 +1,7 @@
 // The pile of rings. Each has its own place on the shelf, which it keeps while it's in the urn.
 import icons { Icon }
 import ../game
+import ../hand
 import ../pictures/cutaway { Cutaway, RimStamp }
 import ../pictures/profile
 import ../rules/bench { RingId }
@@ -21,6 +22,9 @@ view Place(id: RingId, ring: Ring) {
       class="plain ring"
       aria-label="{if @is_stacked { "Take off" } else { "Stack" }} ring {id + 1}"
       aria-description={describe(ring)}
+      on.pointerdown={hand.press(id, event)}
+      on.pointerenter={if not event.touch { hand.point_at(id) }}
+      on.pointerleave={hand.point_at(none)}
       on.click={if @is_stacked { game.take_off(id) } else { game.add(id) }}
     >
       <RingCard ring={ring} wanted_rim={if @is_stacked { none } else { game.bench.mouth() }}/>
@@ -48,7 +52,7 @@ fn describe(ring: Ring) -> Text {
 pub view RingCard(ring: Ring, wanted_rim: Int? = none) {
   live height = profile.height([ring])
 
-  <svg viewBox="-165 -105 360 200" aria-hidden="true">
+  <svg viewBox="-175 -108 376 206" aria-hidden="true">
     <g transform="translate(0 {@height / 2.0})">
       <Cutaway ring={ring}/>
       <RimStamp

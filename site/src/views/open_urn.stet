@@ -1,0 +1,81 @@
+// The urn while it's being built and tried, with its near half cut away. Its labels undo the
+// stage's zoom, so that they can always be read.
+import ../game
+import ../hand
+import ../pictures/cutaway { Cutaway, RimStamp }
+import ../pictures/profile
+import ../pour
+import ../rules/pouring
+import ../rules/ring { Ring, drops_in_a_cup }
+import ./pouring_jug { Contents, PouringJug }
+
+pub view OpenUrn(zoom: F64) {
+  if game.urn.first() is some(lowest) { <Floor ring={lowest}/> }
+  for at, id in game.bench.stack key id {
+    <g transform="translate(0 {-profile.height(game.urn[..at])})">
+      <g class="stacked-ring" on.click={game.take_off(id)} on.pointerdown={hand.press(id, event)}>
+        <Cutaway ring={game.urn[at]}/>
+      </g>
+    </g>
+  }
+  <Contents/>
+  for at in 0..game.urn.size { <LineTag urn={game.urn} at={at} zoom={zoom}/> }
+  if pour.phase is :pouring(jug) {
+    <PouringJug key={jug} jug={jug} zoom={zoom}/>
+  } else if hand.offered is some(ring) {
+    <Preview ring={ring} zoom={zoom}/>
+  } else if game.bench.mouth() is some(size) {
+    <MouthStamp size={size} zoom={zoom}/>
+  }
+}
+
+// A slab of clay closes the bottom of the first ring.
+view Floor(ring: Ring) {
+  live rim = profile.of_ring(ring)[0]
+  live half_width = @rim.radius + cutaway.wall_thickness
+
+  <path class="floor" d={@rim.half(:far_side)}/>
+  <rect class="slab" x={-@half_width} width={2.0 * @half_width} height="10" rx="2"/>
+}
+
+// The level of the line in the urn's ring number `at`, if it has one.
+view LineTag(urn: [Ring], at: Size, zoom: F64) {
+  line = profile.painted_line(urn[at], base: profile.height(urn[..at])) else return
+  level = pouring.line_level(urn, at) else return
+
+  if pour.drops > level * drops_in_a_cup and at < game.urn.size {
+    <path class="drowned-line" d={line.half(:straight)}/>
+  }
+  <g
+    class="line-tag"
+    class.met={is_met(level)}
+    transform="translate({line.radius + cutaway.wall_thickness} {line.y}) scale({1.0 / zoom})"
+  >
+    <path d="M 4 0 h 22"/>
+    <rect x="26" y="-16" width="48" height="32" rx="6"/>
+    <text x="50">"{level}"</text>
+  </g>
+}
+
+fn is_met(level: Int) -> Bool {
+  jugs = game.puzzle.jugs
+  for jug in 0..jugs.size {
+    if pouring.stop(jugs, jug) == level { return pour.state_of(jug) == :met }
+  }
+
+  false
+}
+
+// Where a ring would go, and where its line would be.
+view Preview(ring: Ring, zoom: F64) {
+  <g class="preview">
+    <g class="faint" transform="translate(0 {-profile.height(game.urn)})"><Cutaway ring={ring}/></g>
+    <LineTag urn={game.urn + [ring]} at={game.urn.size} zoom={zoom}/>
+  </g>
+}
+
+view MouthStamp(size: Int, zoom: F64) {
+  live far_rim = profile.height(game.urn) + F64(size) * profile.unit / 2.0 * profile.tilt
+
+  <RimStamp size={size} x={0.0} y={-@far_rim - 8.0 / zoom} scale={1.2 / zoom} is_lit/>
+}
