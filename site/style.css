@@ -58,7 +58,7 @@ main { display: grid; grid-template-columns: minmax(0, 5fr) minmax(0, 6fr); gap:
   top: 1rem;
   display: grid;
   grid-template-rows: minmax(0, 1fr) auto;
-  height: clamp(26rem, 100dvh - 5.5rem, 56rem);
+  height: clamp(16rem, 100dvh - 5.5rem, 56rem);
   overflow: hidden;
   border-radius: 50% 50% 1rem 1rem / 26% 26% 1rem 1rem;
   background: radial-gradient(ellipse 75% 60% at 50% 55%, #2b5a5e, #16343b 70%, #0f252c);
@@ -86,6 +86,28 @@ main { display: grid; grid-template-columns: minmax(0, 5fr) minmax(0, 6fr); gap:
 .bench > header { display: flex; align-items: center; justify-content: space-between; gap: 0.5rem }
 .tools { display: flex }
 h2 { margin: 0; font-family: var(--font-heading); font-size: 1.8rem }
+
+@media (width < 52rem) {
+  .workshop { padding: 0 0.7rem 1rem }
+  .masthead { padding: 0.4rem 0 0.7rem }
+  h1, h2 { font-size: 1.2rem }
+  main { gap: 1.2rem }
+
+  .niche footer { gap: 0.5rem; min-height: 2.8rem; padding: 0.2rem 0.6rem }
+  .message { font-size: 0.85rem }
+
+  .bench { gap: 0.3rem }
+  .tools button { padding-inline: 0.6rem }
+  .table { gap: 0.3rem }
+  .pour { padding-inline: 0.7rem; font-size: 1rem }
+}
+
+/* On an upright phone, the niche stays at the top while the shelf scrolls under it. */
+@media (width < 52rem) and (orientation: portrait) {
+  html { scroll-padding-top: 44dvh }
+  main { display: flex; flex-direction: column; gap: 0.6rem }
+  .niche { top: 0; z-index: 2; height: 42dvh; border-radius: 3.5rem 3.5rem 0.8rem 0.8rem }
+}
 
 @media (prefers-reduced-motion: reduce) {
   *, ::before, ::after { animation: none !important; transition: none !important }

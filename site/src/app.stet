@@ -58,11 +58,21 @@ view Page() {
 
 view Tools() {
   <div class="tools">
-    <button class="ghost" disabled={not game.can_undo} on.click={game.undo_move()}>
-      <Icon name={icons.undo_2}/>"Undo"
+    <button
+      class="ghost"
+      aria-label="Undo"
+      disabled={not game.can_undo}
+      on.click={game.undo_move()}
+    >
+      <Icon name={icons.undo_2}/><span class="wide-only">"Undo"</span>
     </button>
-    <button class="ghost" disabled={game.urn.is_empty()} on.click={game.cut_down_to(0)}>
-      <Icon name={icons.rotate_ccw}/>"Start over"
+    <button
+      class="ghost"
+      aria-label="Start over"
+      disabled={game.urn.is_empty()}
+      on.click={game.cut_down_to(0)}
+    >
+      <Icon name={icons.rotate_ccw}/><span class="wide-only">"Start over"</span>
     </button>
     <button class="ghost" disabled={not game.can_hint} on.click={game.take_hint()}>
       <Icon name={icons.lightbulb}/>"Hint"

@@ -43,3 +43,20 @@ test "a move that would break a joint is refused, with the reason" {
   expect message(tab) == "Flipped there, its rims wouldn't join. Take it off first."
   expect tab.texts(css(".line-tag")) == ["5", "9"]
 }
+
+test "the bare wheel says where the lines have to be, and the urn says where they are" {
+  tab = open_tab("/?urn=3")
+  expect tab.texts(css(".brief .levels")) == ["3, 10 and 21 cups"]
+  expect tab.texts(css(".sketch text")) == ["3", "10", "21"]
+  for _ in 0..3 { tab.press("h") }
+  expect tab.count(css(".brief")) == 0
+  expect tab.name_of(css(".stage")) == "An urn of 3 rings, with lines at 3 and 10 cups"
+}
+
+test "the largest pile fits a phone, with the urn in sight from the last shelf" {
+  tab = open_tab("/?urn=12")
+  tab.resize(360, 640)
+  expect not tab.overflows_horizontally(css("html"))
+  stack(tab, [12])
+  expect tab.bounding_box(css(".niche")).y >= 0.0 and tab.count(css(".stacked-ring")) == 1
+}

@@ -30,9 +30,9 @@ test "hints mend a wrong urn, and then finish it" {
   tab = open_tab("/")
   stack(tab, [1, 2])
   tab.click("Hint")
-  expect message(tab) == "That urn couldn't meet every line, so the potter took off 1 ring."
+  expect message(tab) == "That urn couldn't meet every line, so 1 ring had to come off."
   tab.click("Hint")
-  expect message(tab) == "So far, so good. The potter would add this ring next."
+  expect message(tab) == "So far, so good. Here's a ring that can come next."
   tab.click("Hint")
   expect tab.texts(css(".line-tag")) == ["4", "14"]
   tab.click("Hint")

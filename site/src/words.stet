@@ -9,6 +9,26 @@ pub fn cups(count: Int) -> Text { count.with_noun("cup", "cups") }
 
 pub fn jug_name(jug: Size) -> Text { "{liquids.in_jug(jug).name} jug" }
 
+// As in "4, 14 and 20".
+pub fn in_a_list(numbers: [Int]) -> Text {
+  items = numbers.map(number => "{number}")
+  if items.size < 2 { return items.join("") }
+  "{items[..items.size - 1].join(", ")} and {items[items.size - 1]}"
+}
+
+// What the stage shows, for someone who can't see it.
+pub fn describe_urn(rings: [Ring]) -> Text {
+  if rings.is_empty() { return "The bare wheel" }
+  levels = pouring.lines(rings)
+  lines = match levels.size {
+    0 => "no lines"
+    1 => "a line at {cups(levels[0])}"
+    else => "lines at {in_a_list(levels)} cups"
+  }
+
+  "An urn of {rings.size.with_noun("ring", "rings")}, with {lines}"
+}
+
 pub fn while_building(bench: Bench, jugs: [Cups]) -> Text {
   mouth = bench.mouth() else return "Pick a ring from the shelf to begin the urn."
   urn = bench.urn()
@@ -53,8 +73,8 @@ pub fn win(is_potters_shape: Bool, found: Int, ways: Int) -> Text {
 pub fn hint(given: Hint, stacked: Int) -> Text {
   match given {
     :pour => "This urn is right as it stands. Pour!"
-    :add(_) if stacked == 0 => "The potter would begin with this ring."
-    :add(_) => "So far, so good. The potter would add this ring next."
-    :cut_down_to(count) => "That urn couldn't meet every line, so the potter took off {(stacked - count).with_noun("ring", "rings")}."
+    :add(_) if stacked == 0 => "This ring makes a good start."
+    :add(_) => "So far, so good. Here's a ring that can come next."
+    :cut_down_to(count) => "That urn couldn't meet every line, so {(stacked - count).with_noun("ring", "rings")} had to come off."
   }
 }

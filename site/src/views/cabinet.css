@@ -44,4 +44,5 @@ nav .button { background: var(--plaster) }
 @media (width < 52rem) {
   ol { grid-template-columns: repeat(3, 1fr) }
   strong { font-size: 0.85rem }
+  ol small { font-size: 0.7rem }
 }

@@ -24,3 +24,10 @@ text { fill: #26140a; font-size: 25px; font-weight: 700 }
 .stop small { color: inherit; font-weight: 400 }
 .jug-met .stop { background: var(--met) }
 .jug-missed .stop { background: var(--missed) }
+
+@media (width < 52rem) {
+  .jugs { gap: 0.15rem }
+  li { flex-basis: 3.4rem; gap: 0.15rem }
+  text { font-size: 32px }
+  .stop { gap: 0.1em; padding: 0 0.25em; font-size: 0.8rem }
+}

@@ -13,7 +13,13 @@ pub view OpenUrn(zoom: F64) {
   if game.urn.first() is some(lowest) { <Floor ring={lowest}/> }
   for at, id in game.bench.stack key id {
     <g transform="translate(0 {-profile.height(game.urn[..at])})">
-      <g class="stacked-ring" on.click={game.take_off(id)} on.pointerdown={hand.press(id, event)}>
+      // A keyboard or a screen reader uses the ring's button on the shelf instead.
+      <g
+        class="stacked-ring"
+        role="presentation"
+        on.click={game.take_off(id)}
+        on.pointerdown={hand.press(id, event)}
+      >
         <Cutaway ring={game.urn[at]}/>
       </g>
     </g>

@@ -27,9 +27,15 @@ li:nth-child(3n + 1)::after {
 .ring { display: block; width: 100%; padding: 0; border-radius: 0.7rem; cursor: pointer }
 .ring:focus-visible, .flip:focus-visible { outline: 2px solid var(--gold); outline-offset: -2px }
 .ring:hover { background: rgb(255 255 255 / 0.08) }
-svg { display: block; width: 100%; height: auto; overflow: visible; transition: opacity 0.2s, filter 0.2s }
+/* A long press lifts a ring, so it mustn't select the ring's numbers. */
+.ring { user-select: none; -webkit-touch-callout: none }
+.ring svg { display: block; width: 100%; height: auto; overflow: visible; transition: opacity 0.2s, filter 0.2s }
 .misfit .ring svg { opacity: 0.78; filter: saturate(0.6) }
 .stacked .ring svg { opacity: 0.17; filter: grayscale(1) }
+
+/* A flipped ring is drawn afresh, and starts out looking as it did before. */
+.flipping { transform-box: fill-box; transform-origin: center; animation: flip 0.3s ease-out }
+@keyframes flip { from { scale: 1 -1 } }
 
 .cups { fill: var(--cream); font-size: 34px; font-weight: 700 }
 .split .cups { fill: var(--pale-cobalt) }
@@ -39,8 +45,9 @@ svg { display: block; width: 100%; height: auto; overflow: visible; transition: 
 .flip {
   position: absolute;
   inset: auto auto 0.8rem 0.4rem;
-  display: grid;
-  place-items: center;
+  display: flex;
+  align-items: center;
+  justify-content: center;
   width: 1.9rem;
   height: 1.9rem;
   padding: 0;
@@ -51,3 +58,11 @@ svg { display: block; width: 100%; height: auto; overflow: visible; transition: 
 }
 .flip.stuck { opacity: 0.25 }
 .flip:hover { background: var(--gold); color: #3a1d0c }
+
+@media (width < 52rem) {
+  li { padding: 0.2rem 0 0.9rem }
+  .cups { font-size: 42px }
+  .unit { display: none }
+  .ring :global(.rim-stamp > *) { scale: 1.3 }
+  .flip { inset: auto auto 0.25rem 0.1rem; z-index: 1; background: #6d5140 }
+}

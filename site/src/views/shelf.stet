@@ -9,11 +9,12 @@ import ../rules/ring { Ring }
 
 pub view Shelf() {
   <ul class="shelf" aria-label="Rings">
-    for id, ring in game.bench.rings key id { <Place id={id} ring={ring}/> }
+    for id, ring in game.bench.rings key id { <Place key={game.chosen} id={id} ring={ring}/> }
   </ul>
 }
 
 view Place(id: RingId, ring: Ring) {
+  var has_flipped = false
   live is_stacked = game.bench.stack.has(id)
   live is_misfit = not @is_stacked and game.bench.fitted(id) is none
 
@@ -27,7 +28,12 @@ view Place(id: RingId, ring: Ring) {
       on.pointerleave={hand.point_at(none)}
       on.click={if @is_stacked { game.take_off(id) } else { game.add(id) }}
     >
-      <RingCard ring={ring} wanted_rim={if @is_stacked { none } else { game.bench.mouth() }}/>
+      <RingCard
+        key={ring}
+        is_flipping={@has_flipped}
+        ring={ring}
+        wanted_rim={if @is_stacked { none } else { game.bench.mouth() }}
+      />
     </button>
     // Some rings are the same either way up.
     if ring.flipped() != ring {
@@ -35,7 +41,10 @@ view Place(id: RingId, ring: Ring) {
         class="plain flip"
         class.stuck={not game.bench.can_flip(id)}
         aria-label="Flip ring {id + 1}"
-        on.click={game.flip(id)}
+        on.click={
+          @has_flipped = true
+          game.flip(id)
+        }
       >
         <Icon name={icons.arrow_up_down}/>
       </button>
@@ -49,12 +58,12 @@ fn describe(ring: Ring) -> Text {
 }
 
 // A ring with its rims' sizes over and under it, and its cups beside it.
-pub view RingCard(ring: Ring, wanted_rim: Int? = none) {
+view RingCard(ring: Ring, wanted_rim: Int?, is_flipping: Bool) {
   live height = profile.height([ring])
 
   <svg viewBox="-175 -108 376 206" aria-hidden="true">
     <g transform="translate(0 {@height / 2.0})">
-      <Cutaway ring={ring}/>
+      <g class.flipping={is_flipping}><Cutaway ring={ring}/></g>
       <RimStamp
         size={ring.shape.top}
         x={0.0}

@@ -2,10 +2,12 @@
 import ../game
 import ../pictures/profile
 import ../pour
+import ../words
+import ./brief { Brief }
 import ./open_urn { OpenUrn }
 import ./turning_urn { TurningUrn }
 
-const closest_zoom = 1.25
+const closest_zoom = 1.2
 
 // The tallest that an urn is drawn. Until it's finished, there has to be room over it for a jug.
 live headroom = if pour.phase == :won { 540.0 } else { 465.0 }
@@ -14,11 +16,17 @@ live headroom = if pour.phase == :won { 540.0 } else { 465.0 }
 live zoom = @headroom / max(profile.height(game.urn), @headroom / closest_zoom)
 
 pub view Stage() {
-  <svg class="stage" viewBox="-260 -600 520 665" role="img" aria-label="The urn">
+  <svg
+    class="stage"
+    viewBox="-260 -600 520 665"
+    role="img"
+    aria-label={words.describe_urn(game.urn)}
+  >
     <g class="zoom" style.scale="{@zoom}">
       <Wheel/>
       if pour.phase == :won { <TurningUrn/> } else { <OpenUrn zoom={@zoom}/> }
     </g>
+    if game.urn.is_empty() { <Brief/> }
   </svg>
 }
 
