@@ -7,6 +7,7 @@ import ./rules/bench { Bench, RingId }
 import ./rules/choice { Choice }
 import ./rules/potter { Seed }
 import ./rules/solver
+import ./sound
 import ./words
 
 pub var chosen = Choice.numbered(1)
@@ -64,7 +65,13 @@ fn show(take next: Bench) {
 
 fn move_to(take next: Bench) {
   if next != @bench { @history.record(@bench) }
+  if next.urn() != @urn and next.urn().last() is some(top) { sound.clink(top) }
   show(next)
+}
+
+fn refuse(reason: Str) {
+  sound.thud()
+  @notice = reason
 }
 
 pub fn add(id: RingId) {
@@ -72,7 +79,7 @@ pub fn add(id: RingId) {
   if next.add(id) {
     move_to(next)
   } else if @bench.mouth() is some(mouth) {
-    @notice = "That ring won't join. It has no rim of {mouth}."
+    refuse("That ring won't join. It has no rim of {mouth}.")
   }
 }
 
@@ -81,7 +88,7 @@ pub fn flip(id: RingId) {
   if next.flip(id) {
     move_to(next)
   } else {
-    @notice = "Flipped there, its rims wouldn't join. Take it off first."
+    refuse("Flipped there, its rims wouldn't join. Take it off first.")
   }
 }
 

@@ -1,6 +1,7 @@
 // Plays a pour out, one jug at a time. The rules decide how it ends, and this only sets its pace.
 import ./rules/pouring
 import ./rules/ring { Cups, Ring, drops_in_a_cup }
+import ./sound
 
 pub type Phase = dry | pouring(jug: Size) | missed(jug: Size) | won
 
@@ -21,6 +22,7 @@ pub fn play(urn: List<Ring>, jugs: List<Cups>) -> Bool {
     @phase = :pouring(jug)
     await sleep(tipping_time)
     await empty_jug(cups)
+    if miss == some(jug) { sound.thud() } else { sound.chime(jug) }
     await sleep(tipping_time)
     if miss == some(jug) {
       @phase = :missed(jug)
@@ -29,6 +31,7 @@ pub fn play(urn: List<Ring>, jugs: List<Cups>) -> Bool {
   }
 
   @phase = :won
+  sound.fanfare()
   true
 }
 
@@ -46,6 +49,15 @@ fn empty_jug(cups: Cups) {
   }
 
   @is_flowing = false
+}
+
+task gurgle {
+  run while @is_flowing
+
+  loop {
+    sound.bubble(min(F64(@drops) / F64(70 * drops_in_a_cup), 1.0))
+    await sleep(80ms)
+  }
 }
 
 pub fn drain() {

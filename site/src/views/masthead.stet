@@ -1,6 +1,7 @@
 // The page's title, and the buttons that aren't about one puzzle.
 import icons { Icon }
 import ../rules/collection { urn_count }
+import ../sound
 import ./cabinet { Cabinet }
 import ./help { Help }
 
@@ -15,6 +16,13 @@ pub view Masthead() {
       <Icon name={icons.amphora}/>
       <span class="wide-only">"Cabinet"</span>
       <span class="tally">"{cabinet.finished_count}/{urn_count}"</span>
+    </button>
+    <button
+      class="ghost icon"
+      aria-label="Turn the sound {if sound.is_muted { "on" } else { "off" }}"
+      on.click={sound.toggle()}
+    >
+      <Icon name={if sound.is_muted { icons.volume_x } else { icons.volume_2 }}/>
     </button>
     <button class="ghost icon" aria-label="How to play" on.click={@overlay = :help}>
       <Icon name={icons.circle_question_mark}/>
