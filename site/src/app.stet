@@ -1,3 +1,4 @@
+// The Measuring Urn. The rules are in rules/, the state is in this folder, and views/ draws it.
 import icons { Icon }
 import widgets/shortcuts
 import ./commands
@@ -25,35 +26,43 @@ view Page() {
     <Glazes/>
     <Masthead/>
     <main>
-      <section class="niche" aria-label="The wheel">
-        <Stage/>
-        <footer>
-          <p class="message" role="status">{game.message}</p>
-          if pour.phase == :won {
-            <a class="button next" href="?urn={game.chosen.next(game.next_seed).code()}">
-              "Next urn"<Icon name={icons.arrow_right}/>
-            </a>
-          }
-        </footer>
-      </section>
-      <section class="bench" aria-label="The bench">
-        <header>
-          <h2>{game.puzzle.name}</h2>
-          <Tools/>
-        </header>
-        <div class="table">
-          <JugRow/>
-          <button class="primary pour" disabled={not game.can_pour} on.click={game.pour_jugs()}>
-            <Icon name={icons.droplets}/>"Pour"
-          </button>
-        </div>
-        <Shelf/>
-        // The first piles are small enough to leave room for the rules.
-        if game.puzzle.pile.size <= 4 { <Rules/> }
-      </section>
+      <Niche/>
+      <Workbench/>
     </main>
     <CarriedRing/>
   </div>
+}
+
+view Niche() {
+  <section class="niche" aria-label="The wheel">
+    <Stage/>
+    <footer>
+      <p class="message" role="status">{game.message}</p>
+      if pour.phase == :won {
+        <a class="button next" href="?urn={game.chosen.next(game.next_seed).code()}">
+          "Next urn"<Icon name={icons.arrow_right}/>
+        </a>
+      }
+    </footer>
+  </section>
+}
+
+view Workbench() {
+  <section class="bench" aria-label="The bench">
+    <header>
+      <h2>{game.puzzle.name}</h2>
+      <Tools/>
+    </header>
+    <div class="table">
+      <JugRow/>
+      <button class="primary pour" disabled={not game.can_pour} on.click={game.pour_jugs()}>
+        <Icon name={icons.droplets}/>"Pour"
+      </button>
+    </div>
+    <Shelf/>
+    // The first piles are small enough to leave room for the rules.
+    if game.puzzle.pile.size <= 4 { <Rules/> }
+  </section>
 }
 
 view Tools() {

@@ -60,3 +60,16 @@ test "the largest pile fits a phone, with the urn in sight from the last shelf" 
   stack(tab, [12])
   expect tab.bounding_box(css(".niche")).y >= 0.0 and tab.count(css(".stacked-ring")) == 1
 }
+
+test "the page stands up to random clicks and reloads" {
+  set_time_limit(120s)
+  tab = open_tab("/?urn=6")
+  tab.set_frame_rate(4)
+  tab.run_random_steps(80)
+}
+
+test "the page says when no ring is left that would fit" {
+  tab = open_tab("/")
+  stack(tab, [2])
+  expect message(tab) == "The urn holds 7 cups. No ring on the shelf has a rim of 5."
+}

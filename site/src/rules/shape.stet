@@ -50,6 +50,12 @@ pub proof fn flipping_keeps_the_volume(shape: Shape, level: Slice) {
   claim shape.volume_below(level) + shape.flipped().volume_below(slices - level) == shape.volume()
 }
 
+// Every slice holds something, so an amount of liquid has just one level.
+pub proof fn higher_holds_more(shape: Shape, level: Slice) {
+  require level < slices
+  claim shape.volume_below(level) < shape.volume_below(level + 1)
+}
+
 // Where the liquid stands when it fills `part` out of `whole` of the ring's volume.
 pub fn Shape.level(self, part: Int, whole: Int) -> Slice {
   require 0 <= part <= whole and whole > 0

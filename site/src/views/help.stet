@@ -13,7 +13,7 @@ pub view Rules() {
       <strong>"Flip them."</strong>
       " The "
       <Icon name={icons.arrow_up_down}/>
-      " button turns a ring upside down. It holds just as much, but the cups over and under its blue line change places."
+      " button turns a ring upside down. It holds just as much, but the cups over and under its blue line change places. A ring that only fits upside down flips itself."
     </li>
     <li>
       <strong>"Pour."</strong>

@@ -5,8 +5,8 @@ import ../hand
 import ../pictures/cutaway { Cutaway, RimStamp }
 import ../pictures/profile
 import ../pour
-import ../rules/pouring
-import ../rules/ring { Ring, drops_in_a_cup }
+import ../rules/ring { Ring }
+import ./line_tag { LineTag }
 import ./pouring_jug { Contents, PouringJug }
 
 pub view OpenUrn(zoom: F64) {
@@ -42,34 +42,6 @@ view Floor(ring: Ring) {
 
   <path class="floor" d={@rim.half(:far_side)}/>
   <rect class="slab" x={-@half_width} width={2.0 * @half_width} height="10" rx="2"/>
-}
-
-// The level of the line in the urn's ring number `at`, if it has one.
-view LineTag(urn: [Ring], at: Size, zoom: F64) {
-  line = profile.painted_line(urn[at], base: profile.height(urn[..at])) else return
-  level = pouring.line_level(urn, at) else return
-
-  if pour.drops > level * drops_in_a_cup and at < game.urn.size {
-    <path class="drowned-line" d={line.half(:straight)}/>
-  }
-  <g
-    class="line-tag"
-    class.met={is_met(level)}
-    transform="translate({line.radius + cutaway.wall_thickness} {line.y}) scale({1.0 / zoom})"
-  >
-    <path d="M 4 0 h 22"/>
-    <rect x="26" y="-16" width="48" height="32" rx="6"/>
-    <text x="50">"{level}"</text>
-  </g>
-}
-
-fn is_met(level: Int) -> Bool {
-  jugs = game.puzzle.jugs
-  for jug in 0..jugs.size {
-    if pouring.stop(jugs, jug) == level { return pour.state_of(jug) == :met }
-  }
-
-  false
 }
 
 // Where a ring would go, and where its line would be.
