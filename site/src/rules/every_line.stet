@@ -2,7 +2,7 @@
 // more: if a pile has as many lines as jugs, a winning urn leaves none on the shelf, and none
 // unmet.
 import ./bench { Bench }
-import ./pouring { has_line_at, wins }
+import ./pouring { wins }
 import ./ring { Cups }
 
 spec fn poured(jugs: [Cups], jug: Int) -> Int { jugs[..jug + 1].sum(cups => Int(cups)) }
@@ -49,7 +49,6 @@ proof fn a_jug_meets_a_painted_ring(bench: Bench, jugs: [Cups], jug: Int) {
   claim is_at_level(bench, id, poured(jugs, jug))
   claim painted_ids(bench).has(id)
 
-  prove has_line_at(bench.urn(), poured(jugs, jug))
   prove any stacked in bench.stack { is_at_level(bench, stacked, poured(jugs, jug)) }
   painted_ring_is_listed(bench, id)
 }
@@ -60,6 +59,8 @@ proof fn two_jugs_meet_different_rings(bench: Bench, jugs: [Cups], earlier: Int,
 
   a_jug_meets_a_painted_ring(bench, jugs, earlier)
   a_jug_meets_a_painted_ring(bench, jugs, later)
+
+  // A ring's line has one level, and these jugs stop at two.
   prove poured(jugs, earlier) < poured(jugs, later)
 }
 
@@ -72,6 +73,8 @@ pub proof fn a_win_meets_every_line(bench: Bench, jugs: [Cups]) {
 
   spec painted = painted_ids(bench)
   spec met = range_list(0, jugs.size).map(jug => ring_met_by(bench, jugs, jug))
+
+  // Each jug meets a different painted ring, and there are as many of those as there are jugs.
   prove painted.size == met.size
   prove every jug in 0..jugs.size {
     painted.has(met[jug]) and is_at_level(bench, met[jug], poured(jugs, jug))

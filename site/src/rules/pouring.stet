@@ -12,7 +12,7 @@ pub fn line_level(urn: [Ring], at: Size) -> Int? { capacity(urn[..at]) + (try ur
 // The level once jug number `at` has been poured on top of those before it.
 pub fn stop(jugs: [Cups], at: Size) -> Int { jugs[..=at].sum(cups => Int(cups)) }
 
-pub spec fn has_line_at(urn: [Ring], level: Int) -> Bool {
+spec fn has_line_at(urn: [Ring], level: Int) -> Bool {
   any at, ring in urn {
     ring.line is some(line) and urn[..at].sum(r => r.cups) + line == level
   }
