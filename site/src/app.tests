@@ -73,3 +73,11 @@ test "the page says when no ring is left that would fit" {
   stack(tab, [2])
   expect message(tab) == "The urn holds 7 cups. No ring on the shelf has a rim of 5."
 }
+
+test "the rims that would join the urn are lit, and each ring is described in words" {
+  tab = open_tab("/")
+  stack(tab, [3])
+  expect tab.texts(css(".shelf .lit")) == ["4", "4"]
+  expect tab.attribute("Stack ring 1", "aria-description")
+    == "Rim 3 below and 4 above. It holds 6 cups, and has a line 4 up."
+}

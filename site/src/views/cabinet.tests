@@ -53,3 +53,16 @@ test "a fresh pile can be won, is the same for a friend, and leads to another" {
   tab.click("Next urn")
   expect tab.address().starts_with("/?urn=medium-") and tab.address() != address
 }
+
+test "the cabinet shows the shape that won most lately" {
+  tab = open_tab("/?urn=4")
+  for lowest in [1, 2] {
+    tab.click("Flip ring {lowest}")
+    stack(tab, [lowest, 4, 3, 5])
+    pour_all(tab)
+    tab.click("Cabinet")
+    expect tab.attribute(css(".finished .glaze"), "d") == tab.attribute(css(".fired .glaze"), "d")
+    tab.click("Close")
+    tab.click("Start over")
+  }
+}
