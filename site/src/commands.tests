@@ -42,8 +42,13 @@ test "hints mend a wrong urn, and then finish it" {
 test "every urn of the collection can be won on the page" {
   set_time_limit(120s)
   tab = open_tab("/?urn={each(1..=12)}")
+
+  // With no sound to make, this stays in the simulated browser, which is quicker.
+  tab.click("Turn the sound off")
+  tab.set_frame_rate(2)
   for _ in 0..9 { tab.press("h") }
-  pour_all(tab)
+  tab.press("p")
+  wait(16s)
   expect tab.count(css(".fired .band")) == tab.count(css(".jugs li"))
 }
 
