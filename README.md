@@ -58,7 +58,7 @@ Rule 5 is checked whenever a puzzle is made, and it's proved that no puzzle gets
 
 - That the twelve urns, and a sample of the fresh piles, can be won.
 - That the solver misses no way to win, by trying every stack of the twelve piles, and that hints
-  lead to a win from any stack.
+  lead to a win from generated stacks.
 - That the volume formula agrees with adding up thin discs, and that a drawn band holds its cups.
 - All of the page: its figures, drawings and messages, dragging, keys, saving and addresses, and
   that it hands the rules the right urn and jugs.
