@@ -32,6 +32,8 @@ unfinished urn only for the puzzle that was played last.
 3. A level is worked out from the volume of the round vessel.
 4. An urn wins if every pour ends on a line, whatever its shape.
 5. No two jugs are equal, and there's one line for each jug.
+6. Each jug is poured in its own color.
+7. A winning urn is shown turning, with a band for each jug.
 
 Where the brief is silent, I decided that plain rings may be left over, that any ring can be the
 lowest, and that a ring has at most one line. So that a player can reason exactly, each ring holds a

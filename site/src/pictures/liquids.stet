@@ -18,6 +18,11 @@ claim Liquid.all.size == puzzle.most_jugs
 
 pub fn in_jug(jug: Size) -> Liquid { Liquid.all[jug] }
 
+pub proof fn each_jug_has_its_own_color(earlier: Size, later: Size) {
+  require earlier < later < puzzle.most_jugs
+  claim in_jug(earlier).color != in_jug(later).color
+}
+
 pub data Band { key liquid: Liquid, wall: Profile }
 
 // The bands from the lowest up, once this many drops have left the jugs.
