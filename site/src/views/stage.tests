@@ -1,7 +1,11 @@
 // These read the drawing back. A ring is 5 × cups ÷ (its mean squared width) units high, a unit is
 // 40 in the picture, and a level is rounded down to a two-hundredth of its ring.
 import test_tabs { BrowserTab, css, open_tab }
-import ../playing { pour_all, stack }
+import ../playing { message, open_with, pour_all, stack }
+import ../rules/collection { urn_count }
+import ../rules/ring { Ring }
+import ./calipers
+import ./reading { corners, nth }
 
 with test_tabs
 
@@ -28,4 +32,51 @@ test "each band of the finished urn runs from one line to the next" {
   wine = path(tab, ".fired [fill='#cf3a66'] .band")
   expect honey.starts_with("M -60.0 ") and honey.contains("L -74.4 -70.1 L 74.4 -70.1")
   expect wine.starts_with("M -74.4 -70.1 ") and wine.contains("L -86.6 -195.0 L 86.6 -195.0")
+}
+
+// The band lies against the wall, from where `from` cups come up to where `to` cups do.
+fn expect_band(tab: BrowserTab, selector: Str, urn: [Ring], from: Int, to: Int) {
+  wall = corners(tab, selector)
+  highest = wall.min_by(point => point.y) else panic("the band is empty")
+  expect calipers.is_at_level(wall[0].y, urn, from) and calipers.is_at_level(highest.y, urn, to)
+  for point in wall {
+    expect point.x.abs().is_near(calipers.radius(urn, -point.y), 0.3)
+  }
+}
+
+test "every finished urn has a band for each jug, a hoop for each ring, and a glaze round it all" {
+  number = each(1..=urn_count)
+  puzzle = collection.numbered(number)
+  urn = puzzle.design
+  tab = open_with("{number}", urn, has_won: true)
+  expect tab.count(css(".fired .band")) == puzzle.jugs.size
+  var poured = 0
+  for jug, cups in puzzle.jugs {
+    expect_band(tab, ".fired > {nth(":has(> .band)", jug)} .band", urn, poured, poured + cups)
+    poured += cups
+    expect calipers.is_at_level(corners(tab, ".fired > {nth(".met-line", jug)}")[0].y, urn, poured)
+  }
+
+  for at in 0..urn.size {
+    hoop = corners(tab, ".fired > {nth(".hoop", at)}")[0]
+    expect hoop.y.is_near(-calipers.height(urn[..at]), 0.06)
+  }
+
+  glaze = corners(tab, ".fired .glaze")
+  expect glaze.any(point => point.y.is_near(-calipers.height(urn), 0.06))
+  for point in glaze {
+    expect point.x.abs().is_near(calipers.radius(urn, -point.y) + 5.0, 0.3)
+  }
+}
+
+test "a tall urn that's too small holds each band at its level, and the last up to its brim" {
+  urn = collection.numbered(12).design[..8]
+  tab = open_with("12", urn)
+  pour_all(tab)
+  expect message(tab) == "The olive jug spilled 2 cups. The urn holds only 62."
+  expect tab.count(css(".band")) == 6
+  levels = [0, 15, 24, 36, 49, 57, 62]
+  for jug in 0..6 {
+    expect_band(tab, ".zoom > {nth(".band", jug)}", urn, levels[jug], levels[jug + 1])
+  }
 }
