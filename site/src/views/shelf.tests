@@ -1,0 +1,31 @@
+import test_tabs { css, open_tab }
+import ../rules/choice
+import ./reading { attribute, nth }
+
+with test_tabs
+
+// The page runs as JavaScript, and choice.tests pins the puzzles as native code.
+test "an address shows its puzzle's own jugs and rings, in their order" {
+  code = each("12", "small-0", "medium-2027", "large-2027", "large-99999")
+  puzzle = (choice.parse(code) else panic("{code} isn't a code")).puzzle()
+  tab = open_tab("/?urn={code}")
+  expect tab.texts(css("h2")) == [puzzle.name] and tab.address() == "/?urn={code}"
+  expect tab.texts(css(".jugs text")) == puzzle.jugs.map(cups => "{cups}")
+  for jug in 0..puzzle.jugs.size {
+    poured = puzzle.jugs[..=jug].sum(cups => Int(cups))
+    expect tab.texts(css(".jugs > {nth("li", jug)} .stop")) == ["to {poured}"]
+  }
+
+  expect tab.count(css(".shelf li")) == puzzle.pile.size
+  for id, ring in puzzle.pile {
+    place = ".shelf > {nth("li", id)}"
+    expect tab.texts(css("{place} .rim-stamp")) == ["{ring.shape.top}", "{ring.shape.bottom}"]
+    expect tab.texts(css("{place} .cups")) == match ring.line {
+      some(under) => ["{ring.cups - under}", "{under}"]
+      none => ["{ring.cups}"]
+    }
+
+    wall = profile.outline(profile.of_ring(ring), :far_side, :far_side)
+    expect attribute(tab, "{place} .hollow", "d") == wall
+  }
+}
