@@ -1,5 +1,7 @@
+import random
 import ./collection { urn_count }
-import ./puzzle { Puzzle }
+import ./potter { PileSize, Seed }
+import ./puzzle { Pattern, Puzzle }
 
 // Pours a cup at a time into a column of cups, with none of the code in pouring.stet.
 fn wins_by_the_cup(urn: [Ring], jugs: [Cups]) -> Bool {
@@ -32,14 +34,85 @@ fn try_everything(urn: [Ring], shelf: [Ring], jugs: [Cups], edit found: Set<List
   }
 }
 
+fn every_win(puzzle: Puzzle) -> Set<List<Ring>> {
+  var found = Set<List<Ring>>()
+  try_everything([], puzzle.pile, puzzle.jugs, edit found)
+  found
+}
+
+// A large pile can have millions of stacks. So this gives up on one once a jug has missed inside
+// it, which no ring on top can mend.
+fn try_until_a_miss(urn: [Ring], shelf: [Ring], jugs: [Cups], edit found: Set<List<Ring>>) {
+  var held = 0, poured = 0
+  for cups in jugs {
+    poured += cups
+    if poured <= urn.sum(ring => ring.cups) { held += 1 }
+  }
+
+  if not wins_by_the_cup(urn, jugs[..held]) { return }
+  if held == jugs.size {
+    found.add(urn)
+    return
+  }
+
+  for at, lying in shelf {
+    for ring in [lying, lying.flipped()] {
+      if urn.last() is some(top) and top.shape.top != ring.shape.bottom { continue }
+      try_until_a_miss(urn + [ring], shelf[..at] + shelf[at + 1..], jugs, edit found)
+    }
+  }
+}
+
+fn expect_the_solver_to_find(expected: Set<List<Ring>>, puzzle: Puzzle) {
+  found = winning_urns(Bench(puzzle.pile), puzzle.jugs)
+  expect found.size == expected.size and Set.of(found) == expected
+
+  // Otherwise a player could have found "4 of the 3 ways", or never find them all.
+  expect count_ways(found) == found.size
+}
+
 test "the solver finds the same urns as trying every stack does" {
   set_time_limit(120s)
   puzzle = collection.numbered(each(1..=urn_count))
-  var expected = Set<List<Ring>>()
-  try_everything([], puzzle.pile, puzzle.jugs, edit expected)
+  expect_the_solver_to_find(every_win(puzzle), puzzle)
+}
 
-  found = winning_urns(Bench(puzzle.pile), puzzle.jugs)
-  expect found.size == expected.size and found.all(urn => expected.has(urn))
+test "it finds the same urns in small and medium fresh piles" {
+  set_time_limit(120s)
+  puzzle = potter.throw(each(PileSize.small, PileSize.medium), each(0..40), "A pile")
+  expect_the_solver_to_find(every_win(puzzle), puzzle)
+}
+
+test "it finds every urn that no jug misses in, at any size" (size: PileSize, seed: Seed) {
+  set_time_limit(120s)
+  puzzle = potter.throw(size, seed, "A pile")
+  var expected = Set<List<Ring>>()
+  try_until_a_miss([], puzzle.pile, puzzle.jugs, edit expected)
+  expect_the_solver_to_find(expected, puzzle)
+  expect 1 <= expected.size <= 3
+}
+
+// With two rims and three capacities, this has twins, rings that are the same either way up, and
+// many ways to win. The potter would throw most such piles back.
+fn crowded_puzzle(seed: Int) -> Puzzle {
+  var rng = random.new(seed)
+  loop {
+    rims = List.filled_by(6, _ => rng.between(3, 4))
+    design = List.filled_by(5, at => {
+      cups = rng.between(2, 4)
+      line: Cups? = if at == 4 or rng.chance(0.4) { rng.between(1, cups - 1) } else { none }
+      Ring(rims[at], rims[at + 1], cups: cups, line: line)
+    })
+
+    spares: List<Ring> = [Ring(3, rng.between(3, 4), cups: rng.between(2, 4))]
+    return Puzzle.of(Pattern { name: "A crowd", design, spares }, seed) else continue
+  }
+}
+
+test "it finds the same urns in piles whose rings are much alike" (seed: Seed) {
+  set_time_limit(120s)
+  puzzle = crowded_puzzle(seed)
+  expect_the_solver_to_find(every_win(puzzle), puzzle)
 }
 
 test "several urns can be made in more than one way" {
@@ -69,6 +142,50 @@ test "hints lead from any stack to a win" (number: collection.UrnNumber, picks: 
   var bench = Bench(puzzle.pile)
   for pick in picks { _ = bench.add(Int(pick) % puzzle.pile.size) }
   expect follow_hints(puzzle, edit bench)
+}
+
+// Begins with the foot of the potter's urn, since few stacks that are picked blindly are any good.
+fn half_built(puzzle: Puzzle, right: u8, picks: [u8]) -> Bench {
+  var bench = Bench.rebuilt(puzzle.pile, puzzle.design[..Int(right) % puzzle.design.size])
+  for pick in picks {
+    id = Int(pick) / 2 % puzzle.pile.size
+    _ = if pick % 2 == 0 { bench.add(id) } else { bench.flip(id) }
+  }
+
+  bench
+}
+
+test "hints lead to a win in a fresh pile too" (
+  size: PileSize,
+  seed: Seed,
+  right: u8,
+  picks: List<u8>,
+) {
+  set_time_limit(120s)
+  puzzle = potter.throw(size, seed, "A pile")
+  var bench = half_built(puzzle, right, picks)
+  expect follow_hints(puzzle, edit bench)
+}
+
+test "a hint keeps all of an urn that any win begins with" (
+  seed: Seed,
+  right: u8,
+  picks: List<u8>,
+) {
+  set_time_limit(120s)
+  puzzle = crowded_puzzle(seed)
+  bench = half_built(puzzle, right, picks)
+  urn = bench.urn()
+  var beginnings = Set<List<Ring>>()
+  for win in every_win(puzzle) {
+    for count in 0..=win.size { beginnings.add(win[..count]) }
+  }
+
+  match hint(bench, puzzle.jugs) {
+    :pour => expect wins_by_the_cup(urn, puzzle.jugs)
+    :add(ring) => expect beginnings.has(urn + [ring])
+    :cut_down_to(count) => expect beginnings.has(urn[..count]) and not beginnings.has(urn[..=count])
+  }
 }
 
 test "a hint takes off only the rings that are in the way" {
