@@ -3,6 +3,7 @@ import router
 import extra/undo
 import ./pour
 import ./progress
+import ./rules/attempt { Attempt }
 import ./rules/bench { Bench, RingId }
 import ./rules/choice { Choice }
 import ./rules/potter { Seed }
@@ -10,10 +11,13 @@ import ./rules/solver
 import ./sound
 import ./words
 
-pub var chosen = Choice.numbered(1)
-pub var puzzle = @chosen.puzzle()
-pub var bench = Bench(@puzzle.pile)
+pub var current = Attempt(Choice.numbered(1), [], [])
 var history = undo.History<Bench>.new()
+
+// The attempt changes at every frame of a pour, so views follow these parts of it.
+pub live chosen = @current.chosen
+pub live puzzle = @current.puzzle
+pub live bench = @current.bench
 pub live urn = @bench.urn()
 
 // The seed of the next fresh pile. It's drawn ahead of time, so that a plain link can lead there.
@@ -45,21 +49,19 @@ task follow_address {
 
 // A puzzle opens as it was left, or else with the urn that last won it.
 fn open(asked: Choice) {
-  drain()
-  @chosen = asked
-  @puzzle = asked.puzzle()
+  stop_pouring()
   wins = progress.wins(asked)
+  @current = Attempt(asked, progress.on_wheel(asked) else (wins.last() else []), wins)
   @next_seed = Random.below(100_000)
   @history.clear()
-  show(Bench.rebuilt(@puzzle.pile, progress.on_wheel(asked) else (wins.last() else [])))
-  if wins.has(@urn) { pour.skip_to_win() }
+  @notice = none
+  progress.keep_on_wheel(@chosen, @urn)
 }
 
-// Every change comes through here, so no liquid is ever left in an urn that has changed.
 fn show(take next: Bench) {
   @notice = none
-  if next.urn() != @urn { drain() }
-  @bench = next
+  @current.rearrange(next)
+  if @current.phase == :dry { stop_pouring() }
   progress.keep_on_wheel(@chosen, @urn)
 }
 
@@ -132,14 +134,20 @@ pub action pour_jugs() {
 
   if @urn.is_empty() { return }
   @notice = none
-  has_won = await pour.play(@urn, @puzzle.jugs)
+  @current.begin_pour()
+  await pour.play()
 
   // A move that was refused during the pour mustn't hide how it ended.
   @notice = none
-  if has_won { progress.keep_win(@chosen, @urn) }
+  if @current.phase == :won { progress.keep_win(@chosen, @urn) }
 }
 
-fn drain() {
+// pour.stet takes these two steps, each at its time.
+pub fn pour_until(left: Int) { @current.pour_until(left) }
+
+pub fn put_jug_down() { @current.put_jug_down() }
+
+fn stop_pouring() {
   pour_jugs.stop()
-  pour.drain()
+  pour.stop_stream()
 }

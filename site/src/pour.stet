@@ -1,51 +1,43 @@
 // Plays a pour out, one jug at a time. The rules decide how it ends, and this only sets its pace.
+import ./game
 import ./rules/pouring
-import ./rules/ring { Cups, Ring, drops_in_a_cup }
+import ./rules/ring { Cups, drops_in_a_cup }
 import ./sound
 
-pub type Phase = dry | pouring(jug: Size) | missed(jug: Size) | won
-
-pub var phase = Phase.dry
-
-// All that has left the jugs, including any that spilled.
-pub var drops = 0
+pub live phase = game.current.phase
+pub live drops = game.current.drops
 pub var is_flowing = false
 
 // This is as long as a jug takes to tip, in views/pouring_jug.css.
 const tipping_time = 350ms
 
-// The pouring ends at the first jug that misses. Returns whether the urn won.
-pub fn play(urn: List<Ring>, jugs: List<Cups>) -> Bool {
-  @drops = 0
-  miss = pouring.first_miss(urn, jugs)
-  for jug, cups in jugs {
-    @phase = :pouring(jug)
+// Goes on from the jug that's tipped, until one misses or the urn has won.
+pub fn play() {
+  while @phase is :pouring(jug) {
     await sleep(tipping_time)
-    await empty_jug(cups)
-    if miss == some(jug) { sound.thud() } else { sound.chime(jug) }
+    await empty_jug(game.puzzle.jugs[jug])
+    has_met = pouring.landing(game.urn, pouring.stop(game.puzzle.jugs, jug)) == :on_line
+    if has_met { sound.chime(jug) } else { sound.thud() }
     await sleep(tipping_time)
-    if miss == some(jug) {
-      @phase = :missed(jug)
-      return false
-    }
+    game.put_jug_down()
   }
 
-  @phase = :won
-  sound.fanfare()
-  true
+  if @phase == :won { sound.fanfare() }
 }
 
 fn empty_jug(cups: Cups) {
-  (before, amount) = (@drops, cups * drops_in_a_cup)
+  amount = cups * drops_in_a_cup
   milliseconds = 500.0 + 45.0 * F64(cups)
   @is_flowing = true
   began = await Window.next_frame()
-  while @drops < before + amount {
+  var left = amount
+  while left > 0 {
     share = min(((await Window.next_frame()) - began) / milliseconds, 1.0)
 
     // The stream thins toward the end, so the level creeps up to where it stops.
     eased = 1.0 - (1.0 - share) * (1.0 - share)
-    @drops = before + (eased * F64(amount)).to_int_clamped(0, amount)
+    left = amount - (eased * F64(amount)).to_int_clamped(0, amount)
+    game.pour_until(left)
   }
 
   @is_flowing = false
@@ -60,14 +52,7 @@ task gurgle {
   }
 }
 
-pub fn drain() {
-  @phase = :dry
-  @drops = 0
-  @is_flowing = false
-}
-
-// For an urn that has won before, and needn't be poured again.
-pub fn skip_to_win() { @phase = :won }
+pub fn stop_stream() { @is_flowing = false }
 
 pub type JugState = full | tipped | met | missed
 

@@ -1,5 +1,6 @@
 import test_tabs { css, open_tab, wait }
-import ./playing { message, pour_all, stack }
+import ./playing { message, open_with, pour_all, stack }
+import ./rules/collection
 
 with test_tabs
 
@@ -68,6 +69,45 @@ test "changing the urn during a pour drains it, and the pour never wins" {
   wait(5s)
   expect message(tab) == "The urn holds 12 cups. The next ring needs a rim of 4."
   expect tab.count(css(".band")) == 0 and tab.is_enabled("Pour")
+}
+
+test "a pour that's cut short wins nothing, even if the urn is put straight back" {
+  tab = open_with("1", collection.numbered(1).design)
+  tab.set_frame_rate(10)
+  tab.press("p")
+
+  // The pour takes a little over three seconds. These fall as each jug tips, flows and is put down.
+  wait(each(100ms, 700ms, 1300ms, 1700ms, 2400ms, 3100ms))
+  expect message(tab).starts_with("Pouring")
+  tab.press("backspace")
+  tab.press("ctrl+z")
+  expect tab.is_enabled("Pour")
+  wait(5s)
+  expect tab.count(css(".band")) == 0 and tab.texts(css(".tally")) == ["0/12"]
+
+  pour_all(tab)
+  expect tab.count(css(".fired .band")) == 2 and tab.texts(css(".tally")) == ["1/12"]
+}
+
+test "flipping a ring on the shelf doesn't disturb a pour, and Hint waits for it" {
+  tab = open_with("4", collection.numbered(4).design)
+  tab.set_frame_rate(10)
+  tab.press("p")
+  wait(1s)
+  tab.click(css(".shelf li:not(.stacked) .flip"))
+  tab.press("h")
+  expect message(tab) == "Pouring the honey jug…" and tab.is_disabled("Hint")
+  wait(6s)
+  expect tab.count(css(".fired .band")) == 3
+}
+
+test "Undo drains an urn, and takes a fired one off the wheel" {
+  tab = open_with("1", collection.numbered(1).design[..2])
+  tab.press("h")
+  pour_all(tab)
+  expect tab.count(css(".fired .band")) == 2
+  tab.press("ctrl+z")
+  expect tab.count(css(".fired")) == 0 and tab.count(css(".band")) == 0
 }
 
 test "pouring again starts from an empty urn" {
