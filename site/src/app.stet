@@ -6,12 +6,17 @@ import ./game
 import ./hand
 import ./pictures/cutaway { Glazes }
 import ./pour
+import ./progress
+import ./sound
 import ./views/carried_ring { CarriedRing }
 import ./views/help { Rules }
 import ./views/jug_row { JugRow }
 import ./views/masthead { Masthead }
 import ./views/shelf { Shelf }
 import ./views/stage { Stage }
+
+// No handler can save a win in any way but the one that rules/records.stet makes its claims about.
+claim never uses Storage.set except [progress.keep_win, progress.keep_on_wheel, sound.toggle]
 
 view Page() {
   var keys = shortcuts.Listener()

@@ -55,14 +55,14 @@ fn open(asked: Choice) {
   @next_seed = Random.below(100_000)
   @history.clear()
   @notice = none
-  progress.keep_on_wheel(@chosen, @urn)
+  progress.keep_on_wheel(@current)
 }
 
 fn show(take next: Bench) {
   @notice = none
   @current.rearrange(next)
   if @current.phase == :dry { stop_pouring() }
-  progress.keep_on_wheel(@chosen, @urn)
+  progress.keep_on_wheel(@current)
 }
 
 fn move_to(take next: Bench) {
@@ -139,7 +139,7 @@ pub action pour_jugs() {
 
   // A move that was refused during the pour mustn't hide how it ended.
   @notice = none
-  if @current.phase == :won { progress.keep_win(@chosen, @urn) }
+  if @current.phase == :won { progress.keep_win(@current) }
 }
 
 // pour.stet takes these two steps, each at its time.

@@ -1,6 +1,8 @@
+import json
 import test_tabs { css, open_tab, wait }
 import ./playing { message, pour_all, stack }
 import ./rules/collection
+import ./rules/records { SavedUrn }
 
 with test_tabs
 
@@ -58,6 +60,34 @@ test "a saved urn counts only as far as the rules allow" {
   expect message(tab) == "The urn holds 6 cups. The next ring needs a rim of 4."
 }
 
+test "a win is still read as it was first saved" {
+  tab = open_tab("/?urn=2")
+  rings = [
+    `{"shape":{"bottom":3,"top":4,"belly":0},"cups":6,"line":4}`,
+    `{"shape":{"bottom":4,"top":4,"belly":0},"cups":6,"line":null}`,
+    `{"shape":{"bottom":4,"top":5,"belly":0},"cups":7,"line":2}`,
+  ].join(",")
+  tab.store(:local, "measuring-urn", "\{\"wins\":[\{\"code\":\"1\",\"rings\":[{rings}]}]}")
+  tab.visit("/?urn=1")
+  expect tab.count(css(".fired .band")) == 2 and tab.texts(css(".tally")) == ["1/12"]
+}
+
+test "two tabs that pour at the same time each keep their own win" {
+  (first, second) = (open_tab("/?urn=1"), open_tab("/?urn=2"))
+  first.click("Turn the sound off")
+  for tab in [first, second] {
+    tab.set_frame_rate(10)
+    for _ in 0..3 { tab.press("h") }
+  }
+
+  for tab in [first, second] { tab.press("p") }
+
+  wait(10s)
+  for tab in [first, second] {
+    expect tab.count(css(".fired")) == 1 and tab.texts(css(".tally")) == ["2/12"]
+  }
+}
+
 test "the game can be played when what's saved is unreadable, or nothing can be saved" {
   tab = open_tab("/")
   tab.store(:local, "measuring-urn", "not JSON")
@@ -91,7 +121,7 @@ test "old wins of fresh piles are forgotten, but never those in the cabinet" {
   tab = open_tab("/")
   wins = [SavedUrn { code: "1", rings: collection.numbered(1).design }]
     + List.filled_by(50, seed => SavedUrn { code: "small-{seed}", rings: [] })
-  tab.store(:local, "measuring-urn", json.encode(Progress { wins }))
+  tab.store(:local, "measuring-urn", "\{\"wins\":{json.encode(wins)}}")
   tab.visit("/?urn=small-777")
   for _ in 0..9 { tab.press("h") }
   pour_all(tab)

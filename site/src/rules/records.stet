@@ -1,0 +1,82 @@
+// The urns that are kept between visits. They're saved as their rings, and are stacked again by the
+// rules when they're read, so nothing here has to be trusted.
+import json { Json }
+import ./attempt { Attempt }
+import ./bench { Bench }
+import ./choice { Choice }
+import ./collection
+import ./pouring
+import ./ring { Ring }
+
+pub data SavedUrn { code: Text, rings: List<Ring> }
+SavedUrn is Json
+
+// The newest win is last.
+pub type Progress {
+  pub readonly on_wheel: SavedUrn? = none,
+  pub readonly wins: List<SavedUrn> = [],
+}
+
+pub Progress is Json
+
+// The wins of fresh piles would otherwise add up until the browser's storage was full.
+const most_fresh_wins = 50
+
+pub fn Progress.new() -> Progress { Progress {} }
+
+fn urn_of(attempt: Attempt) -> SavedUrn {
+  claim result.code == attempt.chosen.code() and result.rings == attempt.bench.urn()
+
+  SavedUrn { code: attempt.chosen.code(), rings: attempt.bench.urn() }
+}
+
+pub fn Progress.keep_on_wheel(edit self, attempt: Attempt) {
+  claim @on_wheel == some(urn_of(attempt)) and @wins == old @wins
+
+  @on_wheel = urn_of(attempt)
+}
+
+// Does nothing unless the attempt's urn has been fired.
+pub fn Progress.keep_win(edit self, attempt: Attempt) {
+  claim @on_wheel == old @on_wheel
+  claim if attempt.phase == :won {
+    @wins.last() == some(urn_of(attempt))
+  } else {
+    @wins == old @wins
+  }
+
+  claim every win in @wins { win == urn_of(attempt) or (old @wins).has(win) }
+
+  // Nothing ever pushes a win out of the cabinet.
+  claim every win in old @wins { is_fresh(win) or @wins.has(win) }
+
+  if attempt.phase != :won { return }
+  urn = urn_of(attempt)
+  @wins.retain(other => other != urn)
+  fresh_count = @wins.count(is_fresh) + Int(is_fresh(urn))
+  if fresh_count > most_fresh_wins and @wins.find_where(is_fresh) is some(oldest) {
+    _ = @wins.remove(oldest)
+  }
+
+  @wins.push(urn)
+}
+
+fn is_fresh(urn: SavedUrn) -> Bool { choice.parse(urn.code) is some(:fresh(_, _)) }
+
+// Whatever is_fresh lets off above, it isn't one of the twelve.
+pub proof fn the_twelve_are_never_fresh(number: collection.UrnNumber, urn: SavedUrn) {
+  require urn.code == Choice.numbered(number).code()
+  claim not is_fresh(urn)
+}
+
+// The urns that have won this puzzle, with the newest last.
+pub fn Progress.wins_of(self, chosen: Choice) -> List<List<Ring>> {
+  claim every urn in result { pouring.wins(urn, chosen.puzzle().jugs) }
+
+  urns = @wins.filter(win => win.code == chosen.code())
+  if urns.is_empty() { return [] }
+  puzzle = chosen.puzzle()
+  urns
+    .map(win => Bench.rebuilt(puzzle.pile, win.rings).urn())
+    .filter(urn => pouring.wins(urn, puzzle.jugs))
+}
