@@ -97,6 +97,15 @@ pub fn Bench.cut_down_to(edit self, count: Size) {
 // Adds a ring from the shelf that's just like this one, and this way up. Returns false if there's
 // none, or it doesn't fit.
 pub fn Bench.add_like(edit self, wanted: Ring) -> Bool {
+  spec is_on_shelf = any id, ring in old @rings {
+    not (old @stack).has(id) and (ring == wanted or ring.flipped() == wanted)
+  }
+
+  spec mouth = old @mouth()
+  claim result == (is_on_shelf and (mouth is none or mouth == some(wanted.shape.bottom)))
+  claim @pile == old @pile
+  claim if result { @urn() == old @urn() + [wanted] } else { identical(self, old self) }
+
   id = @find_on_shelf(wanted) else return false
   if @mouth() is some(mouth) and mouth != wanted.shape.bottom { return false }
   @rings[id] = wanted
@@ -114,6 +123,8 @@ pub fn Bench.find_on_shelf(self, wanted: Ring) -> RingId? {
 
 // Stacks as much of `urn` as the pile allows. It may have been saved, so it isn't trusted.
 pub fn Bench.rebuilt(pile: [Ring], urn: [Ring]) -> Bench {
+  claim result.pile == pile and urn.starts_with(result.urn())
+
   var bench = Bench(pile)
   for ring in urn {
     if not bench.add_like(ring) { break }

@@ -12,7 +12,7 @@ pub fn line_level(urn: [Ring], at: Size) -> Int? { capacity(urn[..at]) + (try ur
 // The level once jug number `at` has been poured on top of those before it.
 pub fn stop(jugs: [Cups], at: Size) -> Int { jugs[..=at].sum(cups => Int(cups)) }
 
-spec fn has_line_at(urn: [Ring], level: Int) -> Bool {
+pub spec fn has_line_at(urn: [Ring], level: Int) -> Bool {
   any at, ring in urn {
     ring.line is some(line) and urn[..at].sum(r => r.cups) + line == level
   }
@@ -52,6 +52,8 @@ pub fn wins(urn: [Ring], jugs: [Cups]) -> Bool {
 
 // The levels of the urn's lines, from the lowest up.
 pub fn lines(urn: [Ring]) -> List<Int> {
+  claim every level: Int { result.has(level) == has_line_at(urn, level) }
+
   var levels = List<Int>()
   for at in 0..urn.size {
     if line_level(urn, at) is some(level) { levels.push(level) }

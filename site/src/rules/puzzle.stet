@@ -1,6 +1,7 @@
 // A puzzle is made backward: the potter builds an urn, measures out the jugs that meet its lines,
 // and takes it apart again.
 import random
+import ./bench { Bench }
 import ./pouring
 import ./ring { Cups, Ring }
 
@@ -23,6 +24,8 @@ pub type Puzzle {
   }
   // There's a line for each jug, and no more.
   claim @pile.count(ring => ring.is_painted()) == @jugs.size
+  // It can be won, since the potter's own urn can be stacked from the pile.
+  claim Bench.rebuilt(@pile, @design).urn() == @design and pouring.wins(@design, @jugs)
 
 // The seed decides how the pile is jumbled. Returns none if the pattern breaks a rule above.
 pub fn Puzzle.of(pattern: Pattern, seed: Int) -> Puzzle? {
@@ -30,13 +33,21 @@ pub fn Puzzle.of(pattern: Pattern, seed: Int) -> Puzzle? {
   pile = jumbled(pattern.design + pattern.spares, seed)
   if not (1 <= jugs.size <= most_jugs) or has_equal_jugs(jugs) { return none }
   if pile.count(ring => ring.is_painted()) != jugs.size { return none }
+  if Bench.rebuilt(pile, pattern.design).urn() != pattern.design { return none }
   Puzzle { name: pattern.name, design: pattern.design, pile, jugs }
 }
 
 // Each jug holds what lies between one line and the next.
 fn jugs_for(design: [Ring]) -> List<Cups>? {
+  claim if result is some(jugs) { pouring.wins(design, jugs) }
+
   var jugs = List<Cups>(), last_line = 0
   for line in pouring.lines(design) {
+    invariant jugs.sum(cups => Int(cups)) == last_line
+    invariant every count in 1..=jugs.size {
+      pouring.has_line_at(design, jugs[..count].sum(cups => Int(cups)))
+    }
+
     jugs.push(try Cups.of(line - last_line))
     last_line = line
   }

@@ -12,3 +12,8 @@ test "a pattern is refused if two jugs are equal, a spare has a line, or there a
   expect Puzzle.of(Pattern { name: "", design, spares: [design[0]] }, 1) is none
   expect Puzzle.of(Pattern { name: "", design: [Ring(3, 3, cups: 3)] }, 1) is none
 }
+
+test "a pattern is refused if its own rings don't join" {
+  expect Puzzle.of(Pattern { name: "", design: [design[0], Ring(5, 5, cups: 7, line: 3)] }, 1)
+    is none
+}
