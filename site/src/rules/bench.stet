@@ -88,21 +88,24 @@ pub fn Bench.flip(edit self, id: RingId) -> Bool {
 
 // Leaves the lowest `count` rings in the urn, and puts the rest back on the shelf.
 pub fn Bench.cut_down_to(edit self, count: Size) {
-  claim @rings == old @rings
+  claim @pile == old @pile and @rings == old @rings
   claim @stack == (old @stack)[..min(count, old @stack.size)]
 
   @stack.truncate(count)
 }
 
+pub spec fn Bench.has_on_shelf(self, wanted: Ring) -> Bool {
+  any id, ring in @rings {
+    not @stack.has(id) and (ring == wanted or ring.flipped() == wanted)
+  }
+}
+
 // Adds a ring from the shelf that's just like this one, and this way up. Returns false if there's
 // none, or it doesn't fit.
 pub fn Bench.add_like(edit self, wanted: Ring) -> Bool {
-  spec is_on_shelf = any id, ring in old @rings {
-    not (old @stack).has(id) and (ring == wanted or ring.flipped() == wanted)
-  }
-
   spec mouth = old @mouth()
-  claim result == (is_on_shelf and (mouth is none or mouth == some(wanted.shape.bottom)))
+  claim result
+    == (old @has_on_shelf(wanted) and (mouth is none or mouth == some(wanted.shape.bottom)))
   claim @pile == old @pile
   claim if result { @urn() == old @urn() + [wanted] } else { identical(self, old self) }
 

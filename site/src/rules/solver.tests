@@ -116,12 +116,12 @@ test "it finds the same urns in piles whose rings are much alike" (seed: Seed) {
 }
 
 test "several urns can be made in more than one way" {
-  ways = List.filled_by(urn_count, at => {
+  counts = List.filled_by(urn_count, at => {
     puzzle = collection.numbered(at + 1)
     winning_urns(Bench(puzzle.pile), puzzle.jugs).size
   })
 
-  expect ways == [1, 1, 1, 2, 1, 2, 1, 2, 1, 3, 2, 1]
+  expect counts == [1, 1, 1, 2, 1, 2, 1, 2, 1, 3, 2, 1]
 }
 
 fn follow_hints(puzzle: Puzzle, edit bench: Bench) -> Bool {

@@ -1,0 +1,104 @@
+// What the solver's claims say, and the two facts that their proof rests on: the solver never gives
+// up on the foot of a winning urn, and it always finds that urn's next ring on the shelf.
+import ./bench { Bench }
+import ./every_line
+import ./pouring { has_line_at, wins }
+import ./ring { Cups, Ring }
+
+// Whether `goal` is a win that a player could stack from this pile, with `foot` as its lowest
+// rings.
+pub spec fn is_win_from(goal: Bench, pile: [Ring], foot: [Ring], jugs: [Cups]) -> Bool {
+  goal.pile == pile and goal.urn().starts_with(foot) and wins(goal.urn(), jugs)
+}
+
+pub spec fn can_win_from(pile: [Ring], foot: [Ring], jugs: [Cups]) -> Bool {
+  any goal: Bench { is_win_from(goal, pile, foot, jugs) }
+}
+
+pub spec fn has_no_repeats(urns: [List<Ring>]) -> Bool {
+  every at, urn in urns {
+    every other_at, other in urns { at == other_at or not urn.starts_with(other) }
+  }
+}
+
+// Every puzzle does.
+pub spec fn has_a_line_for_each_jug(pile: [Ring], jugs: [Cups]) -> Bool {
+  pile.count(ring => ring.is_painted()) == jugs.size
+}
+
+pub spec fn is_stop(jugs: [Cups], level: Int) -> Bool {
+  any jug in 0..jugs.size { jugs[..jug + 1].sum(cups => Int(cups)) == level }
+}
+
+// There's a line wherever a pour ends inside this urn, and nowhere else.
+pub spec fn has_just_the_right_lines(urn: [Ring], jugs: [Cups]) -> Bool {
+  every level: Int {
+    has_line_at(urn, level) == (is_stop(jugs, level) and level <= urn.sum(ring => ring.cups))
+  }
+}
+
+proof fn a_foot_keeps_its_lines(urn: [Ring], count: Int, level: Int) {
+  require 0 <= count <= urn.size
+  claim has_line_at(urn[..count], level)
+    == (has_line_at(urn, level) and level <= urn[..count].sum(ring => ring.cups))
+}
+
+proof fn a_win_has_lines_only_at_its_stops(goal: Bench, jugs: [Cups], level: Int) {
+  require has_a_line_for_each_jug(goal.pile, jugs), wins(goal.urn(), jugs)
+  claim has_line_at(goal.urn(), level) == is_stop(jugs, level)
+
+  every_line.a_win_meets_every_line(goal, jugs)
+}
+
+pub proof fn the_foot_of_a_win_has_the_right_lines(goal: Bench, bench: Bench, jugs: [Cups]) {
+  require has_a_line_for_each_jug(bench.pile, jugs)
+  require is_win_from(goal, bench.pile, bench.urn(), jugs)
+  claim has_just_the_right_lines(bench.urn(), jugs)
+
+  prove every level: Int {
+    has_line_at(bench.urn(), level)
+      == (is_stop(jugs, level) and level <= bench.urn().sum(ring => ring.cups))
+  } by {
+    a_foot_keeps_its_lines(goal.urn(), bench.stack.size, level)
+    a_win_has_lines_only_at_its_stops(goal, jugs, level)
+  }
+}
+
+spec fn is_like(ring: Ring, wanted: Ring) -> Bool { ring == wanted or ring.flipped() == wanted }
+
+// How many rings like this one aren't among the urn's lowest `count`.
+spec fn unused(bench: Bench, count: Int, wanted: Ring) -> Int {
+  range_list(0, bench.pile.size).count(id => {
+    is_like(bench.pile[id], wanted) and not bench.stack[..count].has(id)
+  })
+}
+
+proof fn each_ring_is_used_or_unused(bench: Bench, count: Int, wanted: Ring) {
+  require 0 <= count <= bench.stack.size
+  claim unused(bench, count, wanted) + bench.urn()[..count].count(ring => is_like(ring, wanted))
+    == bench.pile.count(ring => is_like(ring, wanted))
+
+  if count > 0 {
+    each_ring_is_used_or_unused(bench, count - 1, wanted)
+    count_differs_at(
+      range_list(0, bench.pile.size),
+      bench.stack[count - 1],
+      id => is_like(bench.pile[id], wanted) and not bench.stack[..count].has(id),
+      id => is_like(bench.pile[id], wanted) and not bench.stack[..count - 1].has(id),
+    )
+  }
+}
+
+// The two benches may have used different twins, so this counts the rings that are alike.
+pub proof fn the_next_ring_is_on_the_shelf(goal: Bench, bench: Bench) {
+  require goal.pile == bench.pile and goal.urn().starts_with(bench.urn())
+  require bench.stack.size < goal.stack.size
+
+  spec height = bench.stack.size
+  spec wanted = goal.urn()[height]
+  claim bench.has_on_shelf(wanted)
+
+  each_ring_is_used_or_unused(goal, height + 1, wanted)
+  each_ring_is_used_or_unused(bench, height, wanted)
+  prove unused(bench, height, wanted) > 0
+}
