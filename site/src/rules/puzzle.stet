@@ -44,9 +44,6 @@ fn jugs_for(design: [Ring]) -> List<Cups>? {
   var jugs = List<Cups>(), last_line = 0
   for line in pouring.lines(design) {
     invariant jugs.sum(cups => Int(cups)) == last_line
-    invariant every count in 1..=jugs.size {
-      pouring.has_line_at(design, jugs[..count].sum(cups => Int(cups)))
-    }
 
     jugs.push(try Cups.of(line - last_line))
     last_line = line

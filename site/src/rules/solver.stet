@@ -29,6 +29,8 @@ pub fn winning_urns(bench: Bench, jugs: [Cups]) -> List<List<Ring>> {
 
   urn = bench.urn()
   if pouring.wins(urn, jugs) { return [urn] }
+
+  // Any win from here gets past the next test, and its next ring is among those that are tried.
   prove every goal: Bench {
     if has_a_line_for_each_jug(bench.pile, jugs) and is_win_from(goal, bench.pile, urn, jugs) {
       ways.has_just_the_right_lines(urn, jugs)
@@ -45,6 +47,7 @@ pub fn winning_urns(bench: Bench, jugs: [Cups]) -> List<List<Ring>> {
   var found = List<List<Ring>>()
   rings = next_rings(bench)
   for ring in rings {
+    // What's found is the wins whose next ring has been tried, each of them once.
     invariant has_no_repeats(found)
     invariant every found_urn in found {
       found_urn.size > urn.size and not _rest.has(found_urn[urn.size])
@@ -113,6 +116,7 @@ pub fn hint(bench: Bench, jugs: [Cups]) -> Hint {
   if winning_urns(bench, jugs).first() is some(urn) { return :add(urn[height]) }
 
   for count in reverse 1..height {
+    // Each taller foot has been tried, and can't win.
     invariant if has_a_line_for_each_jug(bench.pile, jugs) {
       not can_win_from(bench.pile, bench.urn()[..min(count, height)], jugs)
     }

@@ -98,6 +98,7 @@ pub proof fn the_next_ring_is_on_the_shelf(goal: Bench, bench: Bench) {
   spec wanted = goal.urn()[height]
   claim bench.has_on_shelf(wanted)
 
+  // The goal has used one more such ring than the bench has, and they came from the same pile.
   each_ring_is_used_or_unused(goal, height + 1, wanted)
   each_ring_is_used_or_unused(bench, height, wanted)
   prove unused(bench, height, wanted) > 0
