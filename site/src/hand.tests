@@ -33,6 +33,15 @@ test "rings can be dragged on to the urn, and off it" {
   expect tab.texts(css(".line-tag")) == ["4"] and tab.count(css(".carried")) == 0
 }
 
+test "a ring that's carried over the urn turns the way that fits" {
+  tab = open_tab("/")
+  stack(tab, [3])
+  start_dragging(tab, "Stack ring 1")
+
+  // It lies with its rim of 3 down, and the urn's mouth is 4, which is 80 in radius.
+  expect (tab.attribute(css(".carried .hollow"), "d") else "").starts_with("M -80.0 ")
+}
+
 test "a ring that's carried back to its place isn't stacked" {
   tab = open_tab("/")
   start_dragging(tab, "Stack ring 1")

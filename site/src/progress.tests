@@ -1,6 +1,6 @@
 import json
 import test_tabs { css, open_tab, wait }
-import ./playing { message, pour_all, stack }
+import ./playing { message, open_with, pour_all, stack }
 import ./rules/collection
 import ./rules/records { SavedUrn }
 
@@ -48,6 +48,19 @@ test "leaving during a pour wins neither puzzle" {
   expect message(tab) == "It measures true, just as the potter meant."
   tab.forward()
   expect tab.count(css(".fired")) == 0 and tab.count(css(".band")) == 0
+}
+
+test "a puzzle can be poured at once, though the last was left in mid-stream" {
+  tab = open_with("1", collection.numbered(1).design, has_won: true)
+  tab.click("Next urn")
+  for _ in 0..3 { tab.press("h") }
+  tab.press("p")
+  wait(600ms)
+  expect tab.count(css(".stream")) == 1
+  tab.back()
+  expect tab.is_enabled("Pour")
+  tab.press("p")
+  expect message(tab) == "Pouring the honey jug…" and tab.count(css(".stream")) == 0
 }
 
 test "a saved urn counts only as far as the rules allow" {
@@ -115,6 +128,13 @@ test "an unexpected shape wins too, and each way is counted once" {
   stack(tab, [2, 4, 3, 5])
   pour_all(tab)
   expect message(tab) == "It measures true, just as the potter meant. You've found 2 of the 2 ways."
+}
+
+test "the ways are counted in a fresh pile too" {
+  // Trying every stack of this pile finds three.
+  tab = open_with("medium-16", Choice.fresh(:medium, 16).puzzle().design)
+  pour_all(tab)
+  expect message(tab) == "It measures true, just as the potter meant. You've found 1 of the 3 ways."
 }
 
 test "old wins of fresh piles are forgotten, but never those in the cabinet" {

@@ -6,6 +6,12 @@ test "the jugs hold what lies between the lines" {
   expect puzzle.is_potters_shape(design) and not puzzle.is_potters_shape(design[..1])
 }
 
+test "the potter's shape has rings as tall as the potter's, wherever their lines are" {
+  puzzle = Puzzle.of(Pattern { name: "A cup", design }, 1) else panic("it was refused")
+  expect puzzle.is_potters_shape([design[0], Ring(4, 5, cups: 7)])
+  expect not puzzle.is_potters_shape([design[0], Ring(4, 5, cups: 8, line: 3)])
+}
+
 test "a pattern is refused if two jugs are equal, a spare has a line, or there are no lines" {
   equal_jugs: List<Ring> = [design[0], Ring(4, 5, cups: 7, line: 2)]
   expect Puzzle.of(Pattern { name: "", design: equal_jugs }, 1) is none

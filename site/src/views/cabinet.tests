@@ -1,5 +1,5 @@
 import test_tabs { css, open_tab, role }
-import ../playing { pour_all, stack }
+import ../playing { open_with, pour_all, stack }
 
 with test_tabs
 
@@ -65,4 +65,14 @@ test "the cabinet shows the shape that won most lately" {
     tab.click("Close")
     tab.click("Start over")
   }
+}
+
+test "an exhibit has its own puzzle's bands, whichever puzzle is open" {
+  tab = open_with("12", collection.numbered(12).design, has_won: true)
+  top_band = tab.attribute(css(".fired [fill='#b0c63f'] .band"), "d")
+  tab.visit("/?urn=1")
+  tab.click("Cabinet")
+  expect tab.count(css(".finished")) == 1
+  expect tab.count(css(".cabinet li:nth-child(12) .finished .band")) == 6
+  expect tab.attribute(css(".finished [fill='#b0c63f'] .band"), "d") == top_band
 }

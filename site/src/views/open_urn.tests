@@ -20,6 +20,8 @@ test "each ring stands on all those under it, and has its own wall" {
     wall = corners(tab, "{drawn} .hollow")
     expect wall[0].y == 0.0
     expect wall.any(point => point.y.is_near(-calipers.height([ring]), 0.06))
+    edges = corners(tab, "{drawn} .cut-edge")
+    expect wall.all(point => edges.has(point))
     for point in wall {
       expect point.x.abs().is_near(calipers.radius([ring], -point.y), 0.3)
     }
@@ -36,6 +38,7 @@ test "each line and its tag are as high as the cups under them come" {
     expect tab.count(css(paint)) == Int(ring.line is not none)
     if ring.line is some(line) {
       expect calipers.is_at_level(corners(tab, paint)[0].y, [ring], line)
+      expect corners(tab, "{paint}-level")[0] == corners(tab, paint)[0]
       tag = numbers(tab, ".zoom > {nth(".line-tag", levels.size)}", "transform")
       expect calipers.is_at_level(tag[1], urn, under + line)
       levels.push("{under + line}")

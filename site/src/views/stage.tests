@@ -5,7 +5,7 @@ import ../playing { message, open_with, pour_all, stack }
 import ../rules/collection { urn_count }
 import ../rules/ring { Ring }
 import ./calipers
-import ./reading { corners, nth }
+import ./reading { attribute, corners, nth, numbers }
 
 with test_tabs
 
@@ -62,6 +62,7 @@ test "every finished urn has a band for each jug, a hoop for each ring, and a gl
     expect hoop.y.is_near(-calipers.height(urn[..at]), 0.06)
   }
 
+  expect numbers(tab, ".fired ellipse.clay", "cy")[0].is_near(-calipers.height(urn), 0.01)
   glaze = corners(tab, ".fired .glaze")
   expect glaze.any(point => point.y.is_near(-calipers.height(urn), 0.06))
   for point in glaze {
@@ -75,8 +76,15 @@ test "a tall urn that's too small holds each band at its level, and the last up 
   pour_all(tab)
   expect message(tab) == "The olive jug spilled 2 cups. The urn holds only 62."
   expect tab.count(css(".band")) == 6
+  expect attribute(tab, ".spill", "fill") == attribute(tab, ".zoom > {nth(".band", 5)}", "fill")
   levels = [0, 15, 24, 36, 49, 57, 62]
   for jug in 0..6 {
     expect_band(tab, ".zoom > {nth(".band", jug)}", urn, levels[jug], levels[jug + 1])
   }
+}
+
+test "a tall finished urn is all in sight" {
+  tab = open_with("12", collection.numbered(12).design, has_won: true)
+  (stage, urn) = (tab.bounding_box(css(".stage")), tab.bounding_box(css(".fired")))
+  expect stage.y < urn.y and urn.y + urn.height < stage.y + stage.height
 }
