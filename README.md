@@ -11,6 +11,9 @@ It's written in Stet, whose pages are experimental. It has only been tried in Ch
     stet prove          # proves the claims
     stet release        # writes the site to site/dist
 
+After a change to the potter or the solver, also run `stet run slow/every_pile.stet`. It throws all
+300,000 fresh piles, which takes about two minutes.
+
 ## Playing
 
 - Click a ring, or drag it to the wheel, to put it on the urn. Click it again to take it off, along
@@ -34,6 +37,9 @@ unfinished urn only for the puzzle that was played last.
 5. No two jugs are equal, and there's one line for each jug.
 6. Each jug is poured in its own color.
 7. A winning urn is shown turning, with a band for each jug.
+8. An urn is fired, and kept as a win, only once that very urn has been poured and has won.
+9. No liquid stays in an urn that has changed, and a line turns green only once its jug has met it.
+10. Every puzzle can be won, and its address always means the same jugs and rings.
 
 Where the brief is silent, I decided that plain rings may be left over, that any ring can be the
 lowest, and that a ring has at most one line. So that a player can reason exactly, each ring holds a
@@ -41,40 +47,72 @@ whole number of cups, and is made just as tall as its shape needs for that.
 
 ## What's proved
 
-These are claims in site/src/rules/, and hold for every input.
+These claims hold for every input. They're in site/src/rules/, apart from the one about colors. None
+says what the page draws, or that a call ever ends.
 
+**Rings and levels**
 - Every joint in an urn has equal rims, no ring is in it twice, and nothing is ever done to a ring
   but to flip it. A ring from the shelf is refused only if neither of its rims fits.
 - A flipped ring holds the same, both in cups and by the formula for its volume. What was under any
   level is then over it, and two flips change nothing.
 - A level inside a ring is the one that the volume formula gives, rounded down to a two-hundredth
   of the ring's height. That the formula is the volume of the wall that's drawn is only tested.
+
+**Winning and pouring**
 - An urn wins exactly when each jug's running total is the level of one of its lines.
 - If a pile has as many lines as jugs, a winning urn has every painted ring, and meets every line.
-- Every urn that the solver finds does win, and a hint says to pour exactly when the urn wins.
+- A jug is tipped only after all those before it have ended on lines. It's judged only when it's
+  empty, and is called a miss exactly when it's off a line. The pace of a pour is only tested.
+- Whatever a handler does, an urn that changes is drained and is no longer fired.
+- An urn is fired only if it wins, and either that very urn was poured or it was opened as one of
+  the puzzle's earlier wins. That the page takes those from what's saved is only tested.
+- No two jugs are given the same color. That the colors look different is only tested.
+
+**Puzzles and hints**
+- A puzzle's jugs meet the lines of the potter's own urn.
+- The solver finds every way to win that a player could stack, each just once, and nothing else.
+  Plain rings over the last line don't make another way. Counting those that a player has found is
+  only tested.
+- A hint says to pour exactly when the urn wins. A ring that it adds leaves an urn that can still
+  win, and it takes off just the rings that are in the way. Making its move is only tested.
 - A puzzle's code, as it's put in the address, reads back as the same puzzle.
 
-Rule 5 is checked whenever a puzzle is made, and it's proved that no puzzle gets past that check.
+**What's saved**
+- A win is added only for an urn that's fired, under its own puzzle's code. Saving never drops a
+  win of one of the twelve urns, and a saved urn counts as a win only if it still wins.
+- The compiler checks that the page saves only through two functions in progress.stet, and the
+  sound's switch. That those two pass each change on to the browser is only tested.
+
+## What's checked as it runs
+
+- Whenever a puzzle is made, it's checked for rule 5, and that the potter's urn can be stacked from
+  its pile. It's proved that no puzzle gets past those checks, so every puzzle can be won.
+- Each move is checked to be on the open puzzle's pile, and each step of a pour to be within its jug.
 
 ## What's only tested
 
-- That the twelve urns, and a sample of the fresh piles, can be won.
-- That the solver misses no way to win, by trying every stack of the twelve piles, and that hints
-  lead to a win from generated stacks.
-- That the volume formula agrees with adding up thin discs, and that a drawn band holds its cups.
-- All of the page: its figures, drawings and messages, dragging, keys, saving and addresses, and
-  that it hands the rules the right urn and jugs.
+- That an address keeps its puzzle. The tests pin the twelve urns and about a hundred fresh piles of
+  each size. slow/every_pile.stet pins them all, and shows that every seed does give a pile.
+- That following hints ends in a win, from generated stacks of set and fresh piles.
+- That the volume formula agrees with adding up thin discs. The rings, lines and bands of all twelve
+  urns are read back from the page, and measured against such discs.
+- That the finished urn turns, that a jug keeps its color from the row to its band, and when a
+  line's tag turns green.
+- That the last 50 wins of fresh piles are kept.
+- The rest of the page: its figures and messages, dragging, keys and addresses, and that it hands
+  the rules the right urn and jugs.
 
-No test listens to the sounds, and how the page looks was judged from pictures.
+No test listens to the sounds or reads the colors in the style sheets, and how the page looks was
+judged from pictures.
 
 ## The code
 
 | In site/src/ | What it has |
 |-|-|
-| rules/ | Rings, stacking, pouring, the puzzles and the solver, with no vars or views |
+| rules/ | Rings, stacking, pouring, the puzzles, the solver and what's saved, with no vars or views |
 | pictures/ | The paths and drawings of rings, liquid and finished urns |
 | views/ | The parts of the page, each with its styles |
-| game, pour, hand, progress, sound | The page's state, and what changes it |
+| game, pour, hand, progress, sound | The page's state, and what changes it. The urn and its liquid are one `Attempt` |
 
 It uses Stet's look, icons, dialogs, shortcuts, undo history and `extra/sortable/dragging`. It leaves
 `extra/sortable`'s lists, which let any row go anywhere, since a ring may only go on top, and is
