@@ -24,6 +24,21 @@ test "an unfinished urn is still on the wheel after a reload, and a win needs it
   expect tab.texts(css(".line-tag")) == ["4", "14"] and tab.count(css(".fired")) == 0
 }
 
+test "an unfinished urn is still there after a look at another puzzle" {
+  tab = open_with("7", collection.numbered(7).design[..4])
+  tab.click("Cabinet")
+  tab.click(css(".cabinet li:nth-child(2) a"))
+  tab.back()
+  expect tab.count(css(".stacked-ring")) == 4 and tab.texts(css(".line-tag")) == ["18", "27"]
+}
+
+test "an unfinished urn outlasts a friend's link that's opened in another tab" {
+  tab = open_with("7", collection.numbered(7).design[..4])
+  open_tab("/?urn=small-5").press("h")
+  tab.reload()
+  expect tab.count(css(".stacked-ring")) == 4 and tab.texts(css(".line-tag")) == ["18", "27"]
+}
+
 test "a win leads to the next urn, and is still turning when the player comes back" {
   tab = open_tab("/")
   stack(tab, [1, 3, 2])
