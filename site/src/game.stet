@@ -51,7 +51,7 @@ task follow_address {
 fn open(asked: Choice) {
   stop_pouring()
   wins = progress.wins(asked)
-  @current = Attempt(asked, progress.on_wheel(asked) else (wins.last() else []), wins)
+  @current = Attempt(asked, progress.urn_left_in(asked) else (wins.last() else []), wins)
   @next_seed = Random.below(100_000)
   @history.clear()
   @notice = none

@@ -9,11 +9,7 @@ live saved = storage.slot("measuring-urn", Progress())
 
 pub fn last_played() -> Choice? { choice.parse((try @saved.value.on_wheel).code) }
 
-// The urn that was left on the wheel, if it belongs to this puzzle.
-pub fn on_wheel(chosen: Choice) -> List<Ring>? {
-  urn = try @saved.value.on_wheel
-  if urn.code == chosen.code() { urn.rings } else { none }
-}
+pub fn urn_left_in(chosen: Choice) -> List<Ring>? { @saved.value.urn_left_in(chosen.code()) }
 
 pub fn keep_on_wheel(attempt: Attempt) { @saved.change(it => it.keep_on_wheel(attempt)) }
 

@@ -16,6 +16,18 @@ pub type Progress {
   pub readonly on_wheel: SavedUrn? = none,
   pub readonly wins: List<SavedUrn> = [],
 }
+  claim every method { keeps_the_other_urns(old self, self) }
+
+// Playing one puzzle never costs the player an urn that they've begun in another of the twelve.
+spec fn keeps_the_other_urns(was: Progress, now: Progress) -> Bool {
+  every code: Text {
+    if was.urn_left_in(code) is some(rings) and not rings.is_empty() {
+      now.urn_left_in(code) == some(rings)
+        or now.on_wheel is some(played) and played.code == code
+        or choice.parse(code) is some(:fresh(_, _))
+    }
+  }
+}
 
 pub Progress is Json
 
@@ -28,6 +40,12 @@ fn urn_of(attempt: Attempt) -> SavedUrn {
   claim result.code == attempt.chosen.code() and result.rings == attempt.bench.urn()
 
   SavedUrn { code: attempt.chosen.code(), rings: attempt.bench.urn() }
+}
+
+// The urn as it stood when the puzzle with this code was last played.
+pub fn Progress.urn_left_in(self, code: Str) -> List<Ring>? {
+  urn = try @on_wheel
+  if urn.code == code { urn.rings } else { none }
 }
 
 pub fn Progress.keep_on_wheel(edit self, attempt: Attempt) {
