@@ -25,8 +25,8 @@ After a change to the potter or the solver, also run `stet run slow/every_pile.s
 - The **Cabinet** has twelve urns, and shows each in the shape that you gave it. It also offers
   fresh piles in three sizes. A puzzle's address can be sent to a friend.
 
-The browser keeps your wins, apart from those of fresh piles before the last 50. It keeps an
-unfinished urn only for the puzzle that was played last.
+The browser keeps your wins, and each puzzle's urn as you left it. Of fresh piles, it keeps the last
+50 wins and the last 50 urns that were set aside.
 
 ## The rules
 

@@ -39,6 +39,17 @@ test "an unfinished urn outlasts a friend's link that's opened in another tab" {
   expect tab.count(css(".stacked-ring")) == 4 and tab.texts(css(".line-tag")) == ["18", "27"]
 }
 
+test "a finished puzzle opens as it was left, and with its win if the wheel was left bare" {
+  tab = open_with("1", collection.numbered(1).design, has_won: true)
+  tab.press("backspace")
+  for address in ["/?urn=2", "/?urn=1"] { tab.visit(address) }
+  expect tab.count(css(".stacked-ring")) == 2
+
+  tab.click("Start over")
+  for address in ["/?urn=2", "/?urn=1"] { tab.visit(address) }
+  expect tab.count(css(".fired .band")) == 2
+}
+
 test "a win leads to the next urn, and is still turning when the player comes back" {
   tab = open_tab("/")
   stack(tab, [1, 3, 2])

@@ -11,28 +11,31 @@ import ./ring { Ring }
 pub data SavedUrn { code: Text, rings: List<Ring> }
 SavedUrn is Json
 
-// The newest win is last.
+// The newest win is last, and so is the urn that was set aside most lately.
 pub type Progress {
-  pub readonly on_wheel: SavedUrn? = none,
+  pub readonly on_wheel: SavedUrn? = none,                // For the puzzle that was played last.
+  pub readonly set_aside: Map<Text, List<Ring>> = Map(),  // For the others, by their codes.
   pub readonly wins: List<SavedUrn> = [],
 }
   claim every method { keeps_the_other_urns(old self, self) }
 
-// Playing one puzzle never costs the player an urn that they've begun in another of the twelve.
+// Playing one puzzle never costs the player an urn that they've begun in another, unless that's a
+// fresh pile and fifty urns have been set aside.
 spec fn keeps_the_other_urns(was: Progress, now: Progress) -> Bool {
   every code: Text {
     if was.urn_left_in(code) is some(rings) and not rings.is_empty() {
       now.urn_left_in(code) == some(rings)
         or now.on_wheel is some(played) and played.code == code
-        or choice.parse(code) is some(:fresh(_, _))
+        or is_fresh(code) and was.set_aside.size >= 50
     }
   }
 }
 
 pub Progress is Json
 
-// The wins of fresh piles would otherwise add up until the browser's storage was full.
+// The urns of fresh piles would otherwise add up until the browser's storage was full.
 const most_fresh_wins = 50
+const most_fresh_set_aside = 50
 
 pub fn Progress.new() -> Progress { Progress {} }
 
@@ -44,14 +47,22 @@ fn urn_of(attempt: Attempt) -> SavedUrn {
 
 // The urn as it stood when the puzzle with this code was last played.
 pub fn Progress.urn_left_in(self, code: Str) -> List<Ring>? {
-  urn = try @on_wheel
-  if urn.code == code { urn.rings } else { none }
+  if @on_wheel is some(urn) and urn.code == code { return urn.rings }
+  @set_aside.get(code)
 }
 
 pub fn Progress.keep_on_wheel(edit self, attempt: Attempt) {
   claim @on_wheel == some(urn_of(attempt)) and @wins == old @wins
 
-  @on_wheel = urn_of(attempt)
+  urn = urn_of(attempt)
+  if @on_wheel is some(left) and not left.rings.is_empty() { @set_aside[left.code] = left.rings }
+  @set_aside.retain((code, _) => code != urn.code)
+  @on_wheel = urn
+
+  fresh_codes = @set_aside.keys().filter(code => is_fresh(code))
+  if fresh_codes.size > most_fresh_set_aside {
+    @set_aside.retain((code, _) => code != fresh_codes[0])
+  }
 }
 
 // Does nothing unless the attempt's urn has been fired.
@@ -66,25 +77,24 @@ pub fn Progress.keep_win(edit self, attempt: Attempt) {
   claim every win in @wins { win == urn_of(attempt) or (old @wins).has(win) }
 
   // Nothing ever pushes a win out of the cabinet.
-  claim every win in old @wins { is_fresh(win) or @wins.has(win) }
+  claim every win in old @wins { is_fresh(win.code) or @wins.has(win) }
 
   if attempt.phase != :won { return }
   urn = urn_of(attempt)
   @wins.retain(other => other != urn)
-  fresh_count = @wins.count(is_fresh) + Int(is_fresh(urn))
-  if fresh_count > most_fresh_wins and @wins.find_where(is_fresh) is some(oldest) {
+  fresh_count = @wins.count(win => is_fresh(win.code)) + Int(is_fresh(urn.code))
+  if fresh_count > most_fresh_wins and @wins.find_where(win => is_fresh(win.code)) is some(oldest) {
     _ = @wins.remove(oldest)
   }
 
   @wins.push(urn)
 }
 
-fn is_fresh(urn: SavedUrn) -> Bool { choice.parse(urn.code) is some(:fresh(_, _)) }
+fn is_fresh(code: Str) -> Bool { choice.parse(code) is some(:fresh(_, _)) }
 
 // Whatever is_fresh lets off above, it isn't one of the twelve.
-pub proof fn the_twelve_are_never_fresh(number: collection.UrnNumber, urn: SavedUrn) {
-  require urn.code == Choice.numbered(number).code()
-  claim not is_fresh(urn)
+pub proof fn the_twelve_are_never_fresh(number: collection.UrnNumber) {
+  claim not is_fresh(Choice.numbered(number).code())
 }
 
 // The urns that have won this puzzle, with the newest last.

@@ -36,3 +36,23 @@ test "the last fifty wins of fresh piles are kept, and winning one again makes i
 
   expect forgotten == [1]
 }
+
+fn begun(chosen: Choice) -> Attempt { Attempt(chosen, chosen.puzzle().design[..2], []) }
+
+test "the urns of the twelve and of the last fifty fresh piles are set aside" {
+  var progress = Progress()
+  for number in 1..=12 { progress.keep_on_wheel(begun(:numbered(number))) }
+
+  // Going back to a pile makes it the newest, and one that's only looked at takes no place.
+  for seed in List.filled_by(50, at => at) + [0, 50] {
+    progress.keep_on_wheel(begun(:fresh(:small, seed)))
+    progress.keep_on_wheel(Attempt(:fresh(:medium, seed), [], []))
+    progress = json.decode<Progress>(json.encode(progress))
+  }
+
+  expect List.filled_by(51, at => at).filter(seed => progress.urn_left_in("small-{seed}") is none)
+    == [1]
+  for number in 1..=12 {
+    expect progress.urn_left_in("{number}") == some(collection.numbered(number).design[..2].list())
+  }
+}
