@@ -8,3 +8,16 @@ test "the help opens at its first rule on a phone" {
   tab.click("How to play")
   expect tab.bounding_box(css("dialog li:first-child")).y > tab.bounding_box(css("dialog")).y
 }
+
+test "every dialog opens with its title in sight, at any size, and Escape closes it" {
+  (width, height) = each((320, 568), (568, 320), (1280, 500))
+  tab = open_tab("/?urn=12")
+  tab.resize(width, height)
+  for button in ["Cabinet", "How to play"] {
+    tab.click(button)
+    (sheet, title) = (tab.bounding_box(css("dialog")), tab.bounding_box(css("dialog h2")))
+    expect 0.0 <= sheet.y <= title.y and title.y + title.height <= F64(height)
+    tab.press("escape")
+    expect tab.count(css("dialog")) == 0 and tab.is_focused(button)
+  }
+}
