@@ -24,7 +24,8 @@ pub view Rules() {
 
 pub view Help(on.close) {
   <dialog.Dialog aria-label="How to play" on.close={on.close()}>
-    <h2>"How to play"</h2>
+    // Otherwise the button takes the focus, and a short screen scrolls down to it.
+    <h2 tabindex="-1" autofocus>"How to play"</h2>
     <Rules/>
     <shortcuts.Sheet commands={commands.all}/>
     <footer><button class="primary" on.click={on.close()}>"Back to the wheel"</button></footer>
