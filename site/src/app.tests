@@ -68,6 +68,17 @@ test "the largest urn still fits a narrow phone once its jugs have been poured" 
   expect not tab.overflows_horizontally(css("html"))
 }
 
+test "at any size, the page fits and no jug's level covers another's, before a pour and after" {
+  set_time_limit(120s)
+  tab = open_with("12", collection.numbered(12).design, has_won: each(false, true))
+  for (width, height) in [(320, 568), (360, 640), (414, 896), (568, 320), (667, 375), (832, 600)] {
+    tab.resize(width, height)
+    expect not tab.overflows_horizontally(css("html"))
+    row = tab.bounding_boxes(css(".jugs .stop, .pour"))
+    for at, box in row { expect not row[..at].any(other => other.overlaps(box)) }
+  }
+}
+
 test "the page stands up to random clicks and reloads" {
   set_time_limit(120s)
   tab = open_tab("/?urn=6")
