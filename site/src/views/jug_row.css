@@ -22,6 +22,8 @@ text { fill: #26140a; font-size: 25px; font-weight: 700 }
   transition: background 0.2s;
 }
 .stop small { color: inherit; font-weight: 400 }
+/* A tick takes no more room than the word that it replaces. */
+.stop :global(svg) { width: 0.8em; height: 0.8em }
 .jug-met .stop { background: var(--met) }
 .jug-missed .stop { background: var(--missed) }
 
