@@ -1,10 +1,25 @@
-import test_tabs { css, open_tab }
+import test_tabs { BoundingBox, css, open_tab }
+import ../rules/choice { Choice }
+import ./reading { nth, numbers }
 
 with test_tabs
 
 test "a small jug's tag doesn't cover the number under it in the sketch" {
   tab = open_tab("/?urn=large-361")
   expect tab.texts(css(".level text"))[..2] == ["15", "17"]
-  (numbers, tags) = (tab.bounding_boxes(css(".level text")), tab.bounding_boxes(css(".level rect")))
-  expect not tags[1].overlaps(numbers[0])
+  (levels, tags) = (tab.bounding_boxes(css(".level text")), tab.bounding_boxes(css(".level rect")))
+  expect not tags[1].overlaps(levels[0])
+}
+
+test "no tag in any puzzle's sketch covers another" (chosen: Choice) {
+  set_time_limit(120s)
+  tab = open_tab("/?urn={chosen.code()}")
+  tags = List.filled_by(chosen.puzzle().jugs.size, jug => {
+    tag = ".sketch > {nth(".level", jug)}"
+    place = numbers(tab, tag, "transform")
+    size = ["width", "height"].map(name => numbers(tab, "{tag} rect", name)[0])
+    BoundingBox { x: place[0], y: place[1], width: size[0], height: size[1] }
+  })
+
+  for at, tag in tags { expect not tags[..at].any(lower => lower.overlaps(tag)) }
 }
