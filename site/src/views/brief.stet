@@ -18,6 +18,7 @@ const sketched: List<Ring> = [
 ]
 
 const sketched_drops = 27 * drops_in_a_cup
+const tag_width = 34.0
 
 live stops = List.filled_by(game.puzzle.jugs.size, jug => pouring.stop(game.puzzle.jugs, jug))
 
@@ -52,18 +53,18 @@ view Sketch() {
   for band in @bands {
     <path class="line" d={profile.top(band.wall).half(:straight)}/>
   }
-  for jug, band in @bands {
-    // The tags are staggered, since two lines can be close together.
-    x = 22.0 * (F64(jug) - F64(@bands.size - 1) / 2.0)
-    <g class="level" transform="translate({x} {profile.top(band.wall).y})">
-      <rect x="-17" y="-13" width="34" height="26" rx="5"/>
-      <text>"{@stops[jug]}"</text>
-    </g>
-  }
   <g class="chalk">
     <path d={profile.outline(@wall, :far_side, :straight)}/>
     <path d={@mouth.half(:near_side)}/>
     <path d={ornaments.handle(@wall, pi / 2.0)}/>
     <path d={ornaments.handle(@wall, -pi / 2.0)}/>
   </g>
+  for jug, band in @bands {
+    // Each tag has a column of its own, since two lines can be close together.
+    x = (tag_width + 1.0) * (F64(jug) - F64(@bands.size - 1) / 2.0)
+    <g class="level" transform="translate({x} {profile.top(band.wall).y})">
+      <rect x={-tag_width / 2.0} y="-13" width={tag_width} height="26" rx="5"/>
+      <text>"{@stops[jug]}"</text>
+    </g>
+  }
 }
