@@ -1,4 +1,5 @@
 import test_tabs { css, open_tab }
+import ../playing { message, stack }
 import ../rules/choice
 import ./reading { attribute, nth }
 
@@ -28,4 +29,16 @@ test "an address shows its puzzle's own jugs and rings, in their order" {
     wall = profile.outline(profile.of_ring(ring), :far_side, :far_side)
     expect attribute(tab, "{place} .hollow", "d") == wall
   }
+}
+
+test "a ring that can't be flipped isn't shown turning over" {
+  tab = open_tab("/")
+  stack(tab, [1, 2])
+  tab.click("Flip ring 1")
+  expect message(tab) == "Flipped there, its rims wouldn't join. Take it off first."
+  expect tab.count(css(".flipping")) == 0
+
+  tab.click("Take off ring 1")
+  tab.click("Flip ring 1")
+  expect tab.count(css(".flipping")) == 1
 }
