@@ -1,6 +1,7 @@
 import test_tabs { css, open_tab }
-import ../playing { message, stack }
+import ../playing { message, open_with, stack }
 import ../rules/choice
+import ../rules/collection
 import ./reading { attribute, nth }
 
 with test_tabs
@@ -41,4 +42,27 @@ test "a ring that can't be flipped isn't shown turning over" {
   tab.click("Take off ring 1")
   tab.click("Flip ring 1")
   expect tab.count(css(".flipping")) == 1
+}
+
+// The pile of the fourth urn has five rings.
+type PlaceNumber = Int where 0 <= it < 5
+
+test "a ring is shown turning over only if it has, and always when its button flips it" (
+  stacked: PlaceNumber,
+  clicks: [(PlaceNumber, Bool); 5],
+) {
+  set_time_limit(120s)
+  tab = open_with("4", collection.numbered(4).design[..stacked])
+  var has_turned = [false; 5]
+  for (id, is_flip) in clicks {
+    place = ".shelf > {nth("li", id)}"
+    before = attribute(tab, "{place} .ring", "aria-description")
+    tab.fire_event(css("{place} {if is_flip { ".flip" } else { ".ring" }}"), "click")
+    if attribute(tab, "{place} .ring", "aria-description") != before {
+      has_turned[id] = true
+      if is_flip { expect tab.count(css("{place} .flipping")) == 1 }
+    }
+
+    if not has_turned[id] { expect tab.count(css("{place} .flipping")) == 0 }
+  }
 }
