@@ -42,7 +42,7 @@ view Place(id: RingId, ring: Ring) {
         class.stuck={not game.bench.can_flip(id)}
         aria-label="Flip ring {id + 1}"
         on.click={
-          @has_flipped = true
+          if game.bench.can_flip(id) { @has_flipped = true }
           game.flip(id)
         }
       >
