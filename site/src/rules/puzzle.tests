@@ -12,6 +12,14 @@ test "the potter's shape has rings as tall as the potter's, wherever their lines
   expect not puzzle.is_potters_shape([design[0], Ring(4, 5, cups: 8, line: 3)])
 }
 
+test "it's still the potter's shape if two straight rings have changed places" {
+  (short, tall) = (Ring(4, 4, cups: 5), Ring(4, 4, cups: 7))
+  pattern = Pattern { name: "A mug", design: [design[0], short, tall, design[1]] }
+  puzzle = Puzzle.of(pattern, 1) else panic("it was refused")
+  expect puzzle.is_potters_shape([design[0], tall, short, design[1]])
+  expect not puzzle.is_potters_shape([design[0], tall, design[1]])
+}
+
 test "a pattern is refused if two jugs are equal, a spare has a line, or there are no lines" {
   equal_jugs: List<Ring> = [design[0], Ring(4, 5, cups: 7, line: 2)]
   expect Puzzle.of(Pattern { name: "", design: equal_jugs }, 1) is none
