@@ -1,3 +1,7 @@
+import ../views/calipers
+import ./potter { PileSize }
+import ./solver
+
 const design: List<Ring> = [Ring(3, 4, cups: 6, line: 4), Ring(4, 5, cups: 7, line: 3)]
 
 test "the jugs hold what lies between the lines" {
@@ -30,4 +34,23 @@ test "a pattern is refused if two jugs are equal, a spare has a line, or there a
 test "a pattern is refused if its own rings don't join" {
   expect Puzzle.of(Pattern { name: "", design: [design[0], Ring(5, 5, cups: 7, line: 3)] }, 1)
     is none
+}
+
+fn measure_alike(urn: [Ring], other: [Ring]) -> Bool {
+  height = calipers.height(urn)
+  calipers.height(other).is_near(height, 0.01)
+    and List.filled_by(40, step => height * F64(step) / 39.0).all(at => {
+      calipers.radius(urn, at).is_near(calipers.radius(other, at), 0.01)
+    })
+}
+
+test "a win is in the potter's shape exactly when calipers can't tell them apart" {
+  set_time_limit(120s)
+  size = each(PileSize.small, PileSize.medium, PileSize.large)
+  for seed in 0..300 {
+    puzzle = potter.throw(size, seed, "A pile")
+    for urn in solver.winning_urns(Bench(puzzle.pile), puzzle.jugs) {
+      expect puzzle.is_potters_shape(urn) == measure_alike(urn, puzzle.design)
+    }
+  }
 }
