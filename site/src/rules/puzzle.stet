@@ -4,6 +4,7 @@ import random
 import ./bench { Bench }
 import ./pouring
 import ./ring { Cups, Ring }
+import ./shape { Shape }
 
 // There's a color for each of these.
 pub const most_jugs = 6
@@ -68,6 +69,21 @@ fn jumbled(rings: [Ring], seed: Int) -> List<Ring> {
 }
 
 // Whether the urn has the outline that the potter had in mind, wherever its lines are.
-pub fn Puzzle.is_potters_shape(self, urn: [Ring]) -> Bool {
-  urn.map(ring => (ring.shape, ring.cups)) == @design.map(ring => (ring.shape, ring.cups))
+pub fn Puzzle.is_potters_shape(self, urn: [Ring]) -> Bool { outline(urn) == outline(@design) }
+
+data Stretch { shape: Shape, cups: Int }
+
+// A stretch for each ring, except that straight rings on top of each other make a single one.
+fn outline(urn: [Ring]) -> List<Stretch> {
+  var stretches = List<Stretch>()
+  for ring in urn {
+    is_straight = ring.shape.bottom == ring.shape.top and ring.shape.belly == 0
+    if is_straight and stretches.last()?.shape == ring.shape {
+      stretches[stretches.size - 1].cups += ring.cups
+    } else {
+      stretches.push(Stretch { shape: ring.shape, cups: ring.cups })
+    }
+  }
+
+  stretches
 }
