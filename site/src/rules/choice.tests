@@ -6,6 +6,11 @@ test "the collection is played in order, and then fresh piles follow" {
   expect Choice.fresh(:small, 1).next(5) == :fresh(:small, 5)
 }
 
+test "the next pile isn't the one that's just been won, even if its seed is drawn again" {
+  seed: Seed = each(0, 5, 99_999)
+  expect Choice.fresh(:small, seed).next(seed) != :fresh(:small, seed)
+}
+
 // People have links to these puzzles, and saved wins of them. So if a test below fails, put the
 // puzzle back as it was, and give the new one an address of its own.
 
