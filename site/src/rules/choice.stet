@@ -30,6 +30,8 @@ pub fn Choice.puzzle(self) -> Puzzle {
 
 // What to play after this one. Once the collection is done, it's a fresh pile from `seed`.
 pub fn Choice.next(self, seed: Seed) -> Choice {
+  claim result != self
+
   match self {
     :numbered(number) => if UrnNumber.of(number + 1) is some(next) {
       :numbered(next)
