@@ -38,6 +38,14 @@ pub fn Choice.next(self, seed: Seed) -> Choice {
     } else {
       :fresh(:large, seed)
     }
-    :fresh(size, _) => :fresh(size, seed)
+    :fresh(size, _) => @another_pile(size, seed)
   }
+}
+
+// The fresh pile from `seed`, or from a neighboring seed if that would be this very pile.
+pub fn Choice.another_pile(self, size: PileSize, seed: Seed) -> Choice {
+  claim result != self
+
+  if self != :fresh(size, seed) { return :fresh(size, seed) }
+  :fresh(size, if seed == 0 { 1 } else { seed - 1 })
 }

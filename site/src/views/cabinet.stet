@@ -33,7 +33,7 @@ pub view Cabinet(on.close) {
       for size in PileSize.all {
         <a
           class="button"
-          href="?urn={Choice.fresh(size, game.next_seed).code()}"
+          href="?urn={game.chosen.another_pile(size, game.next_seed).code()}"
           on.click={on.close()}
         >
           "{size.rings + size.spares} rings"
