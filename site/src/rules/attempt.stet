@@ -5,6 +5,7 @@ import ./choice { Choice }
 import ./pouring { landing, stop }
 import ./puzzle { Puzzle }
 import ./ring { Ring, drops_in_a_cup }
+import ./ways
 
 pub type Phase = dry | pouring(jug: Size) | missed(jug: Size) | won
 
@@ -40,6 +41,7 @@ pub type Attempt {
 // it before, it needn't be poured again.
 pub fn Attempt.new(chosen: Choice, urn: [Ring], earlier_wins: [List<Ring>]) -> Attempt {
   claim result.chosen == chosen and result.phase is :dry | :won
+  claim if ways.can_be_stacked(result.puzzle.pile, urn) { result.bench.urn() == urn }
   claim (result.phase == :won)
     == (earlier_wins.has(result.bench.urn())
       and pouring.wins(result.bench.urn(), result.puzzle.jugs))

@@ -1,6 +1,7 @@
 // The rings of one pile, each the way up that it lies now, and the urn that's being made of them.
 import ./ring { Ring }
 import ./shape { Rim }
+import ./ways
 
 // A ring's place in the pile, which stays the same wherever the ring goes.
 pub type RingId = Size
@@ -67,6 +68,12 @@ pub fn Bench.add(edit self, id: RingId) -> Bool {
 
 // A ring in the urn can be flipped where it is if that leaves its joints whole.
 pub fn Bench.can_flip(self, id: RingId) -> Bool {
+  require id < @rings.size
+  spec turned = @rings.with_item_at(id, @rings[id].flipped())
+  claim result == every at in 1..@stack.size {
+    turned[@stack[at - 1]].shape.top == turned[@stack[at]].shape.bottom
+  }
+
   shape = @rings[id].shape
   not @stack.has(id) or @stack.size == 1 or shape.bottom == shape.top
 }
@@ -128,8 +135,17 @@ pub fn Bench.find_on_shelf(self, wanted: Ring) -> RingId? {
 pub fn Bench.rebuilt(pile: [Ring], urn: [Ring]) -> Bench {
   claim result.pile == pile and urn.starts_with(result.urn())
 
+  // Any urn that a player could have stacked comes back whole.
+  claim if ways.can_be_stacked(pile, urn) { result.urn() == urn }
+
   var bench = Bench(pile)
   for ring in urn {
+    prove every goal: Bench {
+      if goal.pile == pile and goal.urn() == urn { bench.has_on_shelf(ring) }
+    } by {
+      ways.the_next_ring_is_on_the_shelf(goal, bench)
+    }
+
     if not bench.add_like(ring) { break }
   }
 

@@ -7,6 +7,7 @@ import ./choice { Choice }
 import ./collection
 import ./pouring
 import ./ring { Ring }
+import ./ways
 
 pub data SavedUrn { code: Text, rings: List<Ring> }
 SavedUrn is Json
@@ -76,8 +77,9 @@ pub fn Progress.keep_win(edit self, attempt: Attempt) {
 
   claim every win in @wins { win == urn_of(attempt) or (old @wins).has(win) }
 
-  // Nothing ever pushes a win out of the cabinet.
+  // Nothing ever pushes a win out of the cabinet, and no win goes until there are fifty.
   claim every win in old @wins { is_fresh(win.code) or @wins.has(win) }
+  claim every win in old @wins { @wins.has(win) or (old @wins).size >= 50 }
 
   if attempt.phase != :won { return }
   urn = urn_of(attempt)
@@ -100,6 +102,15 @@ pub proof fn the_twelve_are_never_fresh(number: collection.UrnNumber) {
 // The urns that have won this puzzle, with the newest last.
 pub fn Progress.wins_of(self, chosen: Choice) -> List<List<Ring>> {
   claim every urn in result { pouring.wins(urn, chosen.puzzle().jugs) }
+
+  // No true win that's been saved is passed over.
+  claim every win in @wins {
+    if win.code == chosen.code()
+        and ways.can_be_stacked(chosen.puzzle().pile, win.rings)
+        and pouring.wins(win.rings, chosen.puzzle().jugs) {
+      result.has(win.rings)
+    }
+  }
 
   urns = @wins.filter(win => win.code == chosen.code())
   if urns.is_empty() { return [] }

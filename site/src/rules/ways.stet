@@ -5,6 +5,10 @@ import ./every_line
 import ./pouring { has_line_at, wins }
 import ./ring { Cups, Ring }
 
+pub spec fn can_be_stacked(pile: [Ring], urn: [Ring]) -> Bool {
+  any goal: Bench { goal.pile == pile and goal.urn() == urn }
+}
+
 // Whether `goal` is a win that a player could stack from this pile, with `foot` as its lowest
 // rings.
 pub spec fn is_win_from(goal: Bench, pile: [Ring], foot: [Ring], jugs: [Cups]) -> Bool {
