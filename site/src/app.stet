@@ -18,6 +18,8 @@ import ./views/stage { Stage }
 // No handler can save a win in any way but the one that rules/records.stet makes its claims about.
 claim never uses Storage.set except [progress.keep_win, progress.keep_on_wheel, sound.toggle]
 
+with sound.Speaker = sound.WebAudio {}
+
 view Page() {
   var keys = shortcuts.Listener()
 

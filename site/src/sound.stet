@@ -34,9 +34,26 @@ pub fn fanfare() {
   for at, note in notes { tone(note, 1.6, 0.07, delay: 0.09 * F64(at)) }
 }
 
-// The pitch slides to `bend` times what it was.
 fn tone(pitch: F64, seconds: F64, loudness: F64, bend: F64 = 1.0, delay: F64 = 0.0) {
-  if @is_muted { return }
+  if not @is_muted { Speaker.play(Tone { pitch, seconds, loudness, bend, delay }) }
+}
+
+// The pitch slides to `bend` times what it was.
+pub data Tone { pitch: F64, seconds: F64, loudness: F64, bend: F64, delay: F64 }
+
+// A test listens through this.
+pub port Speaker {
+  play(tone: Tone)
+}
+
+pub data WebAudio {}
+
+pub WebAudio is Speaker {
+  fn play(self, tone: Tone) { play_in_browser(tone) }
+}
+
+fn play_in_browser(given: Tone) {
+  Tone { pitch, seconds, loudness, bend, delay } = given
   if @audio is none and window.supports("AudioContext") { @audio = AudioContext() }
   context = @audio else return
   start = context.current_time + delay
