@@ -14,6 +14,19 @@ It's written in Stet, whose pages are experimental. It has only been tried in Ch
 After a change to the potter or the solver, also run `stet run slow/every_pile.stet`. It throws all
 300,000 fresh piles, which takes about two minutes.
 
+## Questions for the owner
+
+The brief doesn't settle these.
+
+1. **Should a hint flip a ring in the urn?** It only adds rings and takes them off. With the Great
+   Urn's fifth ring upside down, it says that five rings "had to come off", though one flip would win.
+2. **Is fifty enough for fresh piles?** The 51st win drops the oldest without a word, and so does the
+   51st urn that's set aside. Keeping them all would take a store that can grow.
+3. **Should two tabs on the same puzzle share one urn?** Each has its own, and the one that was
+   played last is what's saved, even if the other had got further.
+4. **Should a mistyped address say so?** It opens the last puzzle that was played, so a friend with a
+   broken link may not notice that they have another.
+
 ## Playing
 
 - Click a ring, or drag it to the wheel, to put it on the urn. Click it again to take it off, along
@@ -52,7 +65,8 @@ says what the page draws, or that a call ever ends.
 
 **Rings and levels**
 - Every joint in an urn has equal rims, no ring is in it twice, and nothing is ever done to a ring
-  but to flip it. A ring from the shelf is refused only if neither of its rims fits.
+  but to flip it. A ring from the shelf is refused only if neither of its rims fits, and a flip only
+  if it would break a joint.
 - A flipped ring holds the same, both in cups and by the formula for its volume. What was under any
   level is then over it, and two flips change nothing.
 - A level inside a ring is the one that the volume formula gives, rounded down to a two-hundredth
@@ -74,12 +88,18 @@ says what the page draws, or that a call ever ends.
   Plain rings over the last line don't make another way. Counting those that a player has found is
   only tested.
 - A hint says to pour exactly when the urn wins. A ring that it adds leaves an urn that can still
-  win, and it takes off just the rings that are in the way. Making its move is only tested.
-- A puzzle's code, as it's put in the address, reads back as the same puzzle.
+  win. It keeps the tallest foot of the urn that can win with no ring of it flipped. Making its move
+  is only tested.
+- A puzzle's code, as it's put in the address, reads back as the same puzzle. The next puzzle is
+  never the one that's open.
 
 **What's saved**
 - A win is added only for an urn that's fired, under its own puzzle's code. Saving never drops a
-  win of one of the twelve urns, and a saved urn counts as a win only if it still wins.
+  win of one of the twelve urns, nor any win until there are fifty.
+- A saved urn counts as a win only if it still wins, and always does if it can also be stacked.
+- Playing one puzzle never loses the urn that was begun in another, unless that's a fresh pile and
+  fifty urns have been set aside. An urn that can be stacked is opened whole. That the page opens
+  the one that was saved is only tested.
 - The compiler checks that the page saves only through two functions in progress.stet, and the
   sound's switch. That those two pass each change on to the browser is only tested.
 
@@ -98,12 +118,15 @@ says what the page draws, or that a call ever ends.
   urns are read back from the page, and measured against such discs.
 - That the finished urn turns, that a jug keeps its color from the row to its band, and when a
   line's tag turns green.
-- That the last 50 wins of fresh piles are kept.
+- That it's the last 50 wins and urns of fresh piles that are kept.
+- Whether a win is called the potter's shape, which is measured for every win of 900 fresh piles.
+- Which sound a jug makes when it meets its line or misses, and that none is made with the sound off.
+- That the largest pile and the dialogs fit screens from 320 pixels wide.
 - The rest of the page: its figures and messages, dragging, keys and addresses, and that it hands
   the rules the right urn and jugs.
 
-No test listens to the sounds or reads the colors in the style sheets, and how the page looks was
-judged from pictures.
+No test hears what the browser makes of a sound, or reads the colors in the style sheets. How the
+page looks was judged from pictures.
 
 ## The code
 

@@ -94,7 +94,8 @@ fn next_rings(bench: Bench) -> Set<Ring> {
 
 pub type Hint = pour | add(Ring) | cut_down_to(Size)
 
-// One step toward a win, which keeps as much of the player's urn as it can.
+// One step toward a win, which keeps as much of the player's urn as it can without flipping any of
+// it.
 pub fn hint(bench: Bench, jugs: [Cups]) -> Hint {
   claim (result == :pour) == pouring.wins(bench.urn(), jugs)
 
@@ -106,7 +107,7 @@ pub fn hint(bench: Bench, jugs: [Cups]) -> Hint {
       or count < bench.stack.size and can_win_from(bench.pile, bench.urn()[..count], jugs)
   }
 
-  // It never takes off a ring that could have stayed.
+  // It never takes off a ring that could have stayed, the way up that it is.
   claim if result is :cut_down_to(count) and has_a_line_for_each_jug(bench.pile, jugs) {
     not can_win_from(bench.pile, bench.urn()[..min(count + 1, bench.stack.size)], jugs)
   }
