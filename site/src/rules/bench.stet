@@ -139,7 +139,10 @@ pub fn Bench.rebuilt(pile: [Ring], urn: [Ring]) -> Bench {
   claim if ways.can_be_stacked(pile, urn) { result.urn() == urn }
 
   var bench = Bench(pile)
-  for ring in urn {
+  for at, ring in urn {
+    invariant bench.pile == pile and bench.urn() == urn[..at]
+
+    // If some bench holds the whole urn, its next ring can't have been used up.
     prove every goal: Bench {
       if goal.pile == pile and goal.urn() == urn { bench.has_on_shelf(ring) }
     } by {

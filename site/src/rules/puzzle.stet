@@ -54,6 +54,10 @@ fn jugs_for(design: [Ring]) -> List<Cups>? {
 }
 
 fn has_equal_jugs(jugs: [Cups]) -> Bool {
+  claim result == any later in 0..jugs.size {
+    any earlier in 0..later { jugs[earlier] == jugs[later] }
+  }
+
   for at, cups in jugs {
     if jugs[..at].has(cups) { return true }
   }
