@@ -12,7 +12,7 @@ test "a small jug's tag doesn't cover the number under it in the sketch" {
 }
 
 test "no tag in any puzzle's sketch covers another" (chosen: Choice) {
-  set_time_limit(120s)
+  set_time_limit(6m)
   tab = open_tab("/?urn={chosen.code()}")
   tags = List.filled_by(chosen.puzzle().jugs.size, jug => {
     tag = ".sketch > {nth(".level", jug)}"

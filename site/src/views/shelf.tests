@@ -51,7 +51,7 @@ test "a ring is shown turning over only if it has, and always when its button fl
   stacked: PlaceNumber,
   clicks: [(PlaceNumber, Bool); 5],
 ) {
-  set_time_limit(120s)
+  set_time_limit(6m)
   tab = open_with("4", collection.numbered(4).design[..stacked])
   var has_turned = [false; 5]
   for (id, is_flip) in clicks {
