@@ -2,7 +2,9 @@
 import ./bench { Bench }
 import ./pouring
 import ./ring { Cups, Ring }
-import ./ways { can_win_from, has_a_line_for_each_jug, has_no_repeats, is_win_from }
+import ./ways {
+  can_win_by_flips, can_win_from, has_a_line_for_each_jug, has_no_repeats, is_win_from,
+}
 
 // Every winning urn that begins with what's stacked. Each ends at the ring with the last line,
 // since plain rings over that make no difference.
@@ -107,9 +109,11 @@ pub fn hint(bench: Bench, jugs: [Cups]) -> Hint {
       or count < bench.stack.size and can_win_from(bench.pile, bench.urn()[..count], jugs)
   }
 
-  // It never takes off a ring that could have stayed, the way up that it is.
+  // It never takes off a ring that could have stayed, as it stood or flipped in its place.
   claim if result is :cut_down_to(count) and has_a_line_for_each_jug(bench.pile, jugs) {
-    not can_win_from(bench.pile, bench.urn()[..min(count + 1, bench.stack.size)], jugs)
+    every kept in min(count + 1, bench.stack.size)..=bench.stack.size {
+      not can_win_by_flips(bench.pile, bench.urn()[..kept], jugs)
+    }
   }
 
   if pouring.wins(bench.urn(), jugs) { return :pour }

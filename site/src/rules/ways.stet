@@ -19,6 +19,23 @@ pub spec fn can_win_from(pile: [Ring], foot: [Ring], jugs: [Cups]) -> Bool {
   any goal: Bench { is_win_from(goal, pile, foot, jugs) }
 }
 
+// The same, except that any ring of `foot` may first be flipped where it stands. That leaves its
+// joints whole if it has none, or if its rims are equal.
+pub spec fn is_win_by_flips(goal: Bench, pile: [Ring], foot: [Ring], jugs: [Cups]) -> Bool {
+  goal.pile == pile
+    and wins(goal.urn(), jugs)
+    and foot.size <= goal.stack.size
+    and every at, ring in foot {
+      goal.urn()[at] == ring
+        or goal.urn()[at] == ring.flipped()
+          and (foot.size == 1 or ring.shape.bottom == ring.shape.top)
+    }
+}
+
+pub spec fn can_win_by_flips(pile: [Ring], foot: [Ring], jugs: [Cups]) -> Bool {
+  any goal: Bench { is_win_by_flips(goal, pile, foot, jugs) }
+}
+
 pub spec fn has_no_repeats(urns: [List<Ring>]) -> Bool {
   every at, urn in urns {
     every other_at, other in urns { at == other_at or not urn.starts_with(other) }
