@@ -18,13 +18,11 @@ After a change to the potter or the solver, also run `stet run slow/every_pile.s
 
 The brief doesn't settle these.
 
-1. **Should a hint flip a ring in the urn?** It only adds rings and takes them off. With the Great
-   Urn's fifth ring upside down, it says that five rings "had to come off", though one flip would win.
-2. **Is fifty enough for fresh piles?** The 51st win drops the oldest without a word, and so does the
+1. **Is fifty enough for fresh piles?** The 51st win drops the oldest without a word, and so does the
    51st urn that's set aside. Keeping them all would take a store that can grow.
-3. **Should two tabs on the same puzzle share one urn?** Each has its own, and the one that was
+2. **Should two tabs on the same puzzle share one urn?** Each has its own, and the one that was
    played last is what's saved, even if the other had got further.
-4. **Should a mistyped address say so?** It opens the last puzzle that was played, so a friend with a
+3. **Should a mistyped address say so?** It opens the last puzzle that was played, so a friend with a
    broken link may not notice that they have another.
 
 ## Playing
@@ -53,10 +51,21 @@ The browser keeps your wins, and each puzzle's urn as you left it. Of fresh pile
 8. An urn is fired, and kept as a win, only once that very urn has been poured and has won.
 9. No liquid stays in an urn that has changed, and a line turns green only once its jug has met it.
 10. Every puzzle can be won, and its address always means the same jugs and rings.
+11. A hint never takes off a ring that could have stayed, whether as it stood or flipped in its place.
+12. Following hints from any urn ends in a win, and never flips a ring back and forth.
 
 Where the brief is silent, I decided that plain rings may be left over, that any ring can be the
 lowest, and that a ring has at most one line. So that a player can reason exactly, each ring holds a
 whole number of cups, and is made just as tall as its shape needs for that.
+
+A hint makes the first of these moves that applies:
+
+1. If the urn wins, it says to pour.
+2. If adding rings can win, it adds one.
+3. If flipping rings where they stand, and then perhaps adding more, can win, it flips the lowest
+   ring that has to be flipped. That's only ever a flip that the ring's own button would allow.
+4. It takes rings off, down to the tallest foot that can win by such flips and by adding rings. A
+   foot of one ring can always be flipped. The flip is left for the next hint.
 
 ## What's proved
 
@@ -87,9 +96,11 @@ says what the page draws, or that a call ever ends.
 - The solver finds every way to win that a player could stack, each just once, and nothing else.
   Plain rings over the last line don't make another way. Counting those that a player has found is
   only tested.
-- A hint says to pour exactly when the urn wins. A ring that it adds leaves an urn that can still
-  win. It keeps the tallest foot of the urn that can win with no ring of it flipped. Making its move
-  is only tested.
+- A hint says to pour exactly when the urn wins. Whatever it adds, flips or takes off, what's left
+  can still win, perhaps by flips, unless the wheel is left bare. Making its move is only tested.
+- It keeps the tallest foot of the urn that can win, as it stands or with rings flipped in place.
+- It flips only a ring that its button could flip, and that every win from that urn needs flipped.
+  No such win needs a lower one flipped.
 - A puzzle's code, as it's put in the address, reads back as the same puzzle. The next puzzle is
   never the one that's open.
 
@@ -113,7 +124,8 @@ says what the page draws, or that a call ever ends.
 
 - That an address keeps its puzzle. The tests pin the twelve urns and about a hundred fresh piles of
   each size. slow/every_pile.stet pins them all, and shows that every seed does give a pile.
-- That following hints ends in a win, from generated stacks of set and fresh piles.
+- That following hints ends in a win, and flips no ring twice, from generated stacks of set and
+  fresh piles.
 - That the volume formula agrees with adding up thin discs. The rings, lines and bands of all twelve
   urns are read back from the page, and measured against such discs.
 - That the finished urn turns, that a jug keeps its color from the row to its band, and when a

@@ -119,6 +119,7 @@ pub fn take_hint() {
   match hint {
     :pour => {}
     :add(ring) => _ = next.add_like(ring)
+    :flip(at) => _ = next.flip(next.stack[at])
     :cut_down_to(count) => next.cut_down_to(count)
   }
 

@@ -75,6 +75,7 @@ pub fn hint(given: Hint, stacked: Int) -> Text {
     :pour => "This urn is right as it stands. Pour!"
     :add(_) if stacked == 0 => "This ring makes a good start."
     :add(_) => "So far, so good. Here's a ring that can come next."
+    :flip(_) => "One ring was upside down, so it's been flipped."
     :cut_down_to(count) => "That urn couldn't meet every line, so {(stacked - count).with_noun("ring", "rings")} had to come off."
   }
 }

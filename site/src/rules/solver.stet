@@ -3,7 +3,8 @@ import ./bench { Bench }
 import ./pouring
 import ./ring { Cups, Ring }
 import ./ways {
-  can_win_by_flips, can_win_from, has_a_line_for_each_jug, has_no_repeats, is_win_from,
+  can_win_by_flips, can_win_from, has_a_line_for_each_jug, has_no_repeats, is_win_by_flips,
+  is_win_from,
 }
 
 // Every winning urn that begins with what's stacked. Each ends at the ring with the last line,
@@ -73,10 +74,13 @@ pub fn winning_urns(bench: Bench, jugs: [Cups]) -> List<List<Ring>> {
 fn is_on_course(urn: [Ring], jugs: [Cups]) -> Bool {
   claim if ways.has_just_the_right_lines(urn, jugs) { result }
 
-  stops = List.filled_by(jugs.size, jug => pouring.stop(jugs, jug))
+  stops = stops_of(jugs)
   (lines, capacity) = (pouring.lines(urn), pouring.capacity(urn))
   lines.all(line => stops.has(line)) and stops.all(level => level > capacity or lines.has(level))
 }
+
+// The levels where the pours end.
+fn stops_of(jugs: [Cups]) -> List<Int> { List.filled_by(jugs.size, jug => pouring.stop(jugs, jug)) }
 
 // The rings on the shelf, each way up. Those that are alike are listed once.
 fn next_rings(bench: Bench) -> Set<Ring> {
@@ -94,10 +98,10 @@ fn next_rings(bench: Bench) -> Set<Ring> {
   rings
 }
 
-pub type Hint = pour | add(Ring) | cut_down_to(Size)
+// `at` is a place in the urn, counted from its foot.
+pub type Hint = pour | add(Ring) | flip(at: Size) | cut_down_to(Size)
 
-// One step toward a win, which keeps as much of the player's urn as it can without flipping any of
-// it.
+// One step toward a win, which keeps as much of the player's urn as it can.
 pub fn hint(bench: Bench, jugs: [Cups]) -> Hint {
   claim (result == :pour) == pouring.wins(bench.urn(), jugs)
 
@@ -105,8 +109,19 @@ pub fn hint(bench: Bench, jugs: [Cups]) -> Hint {
   claim match result {
     :pour => true
     :add(ring) => can_win_from(bench.pile, bench.urn() + [ring], jugs)
+    :flip(at) => ways.is_safe_flip(bench, at, jugs)
     :cut_down_to(count) => count == 0
-      or count < bench.stack.size and can_win_from(bench.pile, bench.urn()[..count], jugs)
+      or count < bench.stack.size and can_win_by_flips(bench.pile, bench.urn()[..count], jugs)
+  }
+
+  // It flips only a ring that every win from this urn needs flipped, so no later hint flips it
+  // back. None of those wins needs a lower one flipped.
+  claim if result is :flip(at) and has_a_line_for_each_jug(bench.pile, jugs) {
+    every goal: Bench {
+      if is_win_by_flips(goal, bench.pile, bench.urn(), jugs) {
+        ways.first_differs_at(goal.urn(), bench.urn(), at)
+      }
+    }
   }
 
   // It never takes off a ring that could have stayed, as it stood or flipped in its place.
@@ -119,20 +134,98 @@ pub fn hint(bench: Bench, jugs: [Cups]) -> Hint {
   if pouring.wins(bench.urn(), jugs) { return :pour }
   height = bench.stack.size
   if winning_urns(bench, jugs).first() is some(urn) { return :add(urn[height]) }
+  if next_flip(bench, jugs) is some(at) { return :flip(at) }
 
   for count in reverse 1..height {
     // Each taller foot has been tried, and can't win.
     invariant if has_a_line_for_each_jug(bench.pile, jugs) {
-      not can_win_from(bench.pile, bench.urn()[..min(count, height)], jugs)
+      every kept in min(count, height)..=height {
+        not can_win_by_flips(bench.pile, bench.urn()[..kept], jugs)
+      }
     }
 
     var shorter = bench
     shorter.cut_down_to(count)
     prove shorter.pile == bench.pile and shorter.urn() == bench.urn()[..count]
-    if not winning_urns(shorter, jugs).is_empty() { return :cut_down_to(count) }
+    if not winning_urns(shorter, jugs).is_empty() or next_flip(shorter, jugs) is not none {
+      return :cut_down_to(count)
+    }
   }
 
   :cut_down_to(0)
+}
+
+// For an urn that can't win as it stands, this is the lowest ring to flip, if flips can save it.
+fn next_flip(bench: Bench, jugs: [Cups]) -> Size? {
+  claim if result is some(at) {
+    ways.is_safe_flip(bench, at, jugs) and can_win_by_flips(bench.pile, bench.urn(), jugs)
+  }
+
+  claim if has_a_line_for_each_jug(bench.pile, jugs)
+      and not can_win_from(bench.pile, bench.urn(), jugs) {
+    every goal: Bench {
+      if is_win_by_flips(goal, bench.pile, bench.urn(), jugs) {
+        result is some(at) and ways.first_differs_at(goal.urn(), bench.urn(), at)
+      }
+    }
+  }
+
+  (urn, righted) = (bench.urn(), with_rings_righted(bench, jugs))
+  if winning_urns(righted, jugs).is_empty() { return none }
+  prove can_win_from(bench.pile, righted.urn(), jugs)
+
+  for at, ring in righted.urn() {
+    if ring != urn[at] {
+      // A win from the righted urn is also one from this urn, both before this flip and after it.
+      prove every goal: Bench {
+        if is_win_from(goal, bench.pile, righted.urn(), jugs) {
+          is_win_by_flips(goal, bench.pile, urn, jugs)
+            and is_win_by_flips(goal, bench.pile, urn.with_item_at(at, urn[at].flipped()), jugs)
+        }
+      }
+
+      return at
+    }
+  }
+
+  none
+}
+
+// There's no need to search. Between other rings, a flip moves the ring's own line and nothing
+// else, and that line has to be where a pour ends. A lone ring has only one other way to stand.
+fn with_rings_righted(bench: Bench, jugs: [Cups]) -> Bench {
+  claim result.pile == bench.pile and result.stack == bench.stack
+  claim ways.begins_with_flipped(result.urn(), bench.urn())
+
+  // Every win that needs a flip begins with the result.
+  claim every goal: Bench {
+    if ways.needs_a_flip(goal, bench, jugs) { goal.urn().starts_with(result.urn()) }
+  }
+
+  (urn, stops) = (bench.urn(), stops_of(jugs))
+  var righted = bench
+  for at, id in bench.stack {
+    invariant righted.pile == bench.pile and righted.stack == bench.stack
+    invariant ways.begins_with_flipped(righted.urn(), urn)
+    invariant every later in at..urn.size { righted.urn()[later] == urn[later] }
+    invariant every goal: Bench {
+      if ways.needs_a_flip(goal, bench, jugs) {
+        every done in 0..at { righted.urn()[done] == goal.urn()[done] }
+      }
+    }
+
+    is_upside_down =
+      urn.size == 1 or pouring.line_level(urn, at) is some(line) and not stops.has(line)
+    prove every goal: Bench {
+      if ways.needs_a_flip(goal, bench, jugs) { is_upside_down == (goal.urn()[at] != urn[at]) }
+    } by {
+      ways.a_win_flips_just_the_stray_lines(goal, urn, jugs, at)
+    }
+
+    if is_upside_down { _ = righted.flip(id) }
+  }
+
+  righted
 }
 
 // How many different ways of winning these are. Plain rings over the last line don't make a new

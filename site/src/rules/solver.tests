@@ -124,11 +124,17 @@ test "several urns can be made in more than one way" {
   expect counts == [1, 1, 1, 2, 1, 2, 1, 2, 1, 3, 2, 1]
 }
 
+// Whether the hints end in a win, with no ring of the urn flipped twice.
 fn follow_hints(puzzle: Puzzle, edit bench: Bench) -> Bool {
+  var flipped = Set<Int>()
   for _ in 0..=puzzle.pile.size + 1 {
     match hint(bench, puzzle.jugs) {
       :pour => return wins_by_the_cup(bench.urn(), puzzle.jugs)
       :add(ring) => if not bench.add_like(ring) { return false }
+      :flip(at) => {
+        if flipped.has(at) or not bench.flip(bench.stack[at]) { return false }
+        flipped.add(at)
+      }
       :cut_down_to(count) => bench.cut_down_to(count)
     }
   }
@@ -167,25 +173,87 @@ test "hints lead to a win in a fresh pile too" (
   expect follow_hints(puzzle, edit bench)
 }
 
-test "a hint keeps all of an urn that any win begins with" (
+// Presses the flip buttons of the urn's rings in every combination. Each that leaves a win, or the
+// foot of one, is listed as the places that it flipped.
+fn flips_that_can_win(bench: Bench, jugs: [Cups], wins: Set<List<Ring>>) -> List<List<Int>> {
+  var tries: List<(Bench, List<Int>)> = [(bench, [])]
+  for at, id in bench.stack {
+    for (earlier, places) in copy tries {
+      var flipped = earlier
+      if flipped.flip(id) { tries.push((flipped, places + [at])) }
+    }
+  }
+
+  var found = List<List<Int>>()
+  for (tried, places) in tries {
+    urn = tried.urn()
+    if wins_by_the_cup(urn, jugs) or wins.any(win => win.starts_with(urn)) { found.push(places) }
+  }
+
+  found
+}
+
+// Checks the hint against its four rules, in their order. `wins` is every win of the pile.
+fn expect_the_right_hint(bench: Bench, jugs: [Cups], wins: Set<List<Ring>>) {
+  (urn, given) = (bench.urn(), hint(bench, jugs))
+  fewest =
+    flips_that_can_win(bench, jugs, wins).min_by(places => (places.size, places.first() else 0))
+  if wins_by_the_cup(urn, jugs) {
+    expect given == :pour
+  } else if fewest is some([]) {
+    expect given is :add(ring) and wins.any(win => win.starts_with(urn + [ring]))
+  } else if fewest is some(places) {
+    expect given == :flip(places[0])
+  } else {
+    var foot = bench
+    while flips_that_can_win(foot, jugs, wins).is_empty() { foot.cut_down_to(foot.stack.size - 1) }
+    expect given == :cut_down_to(foot.stack.size)
+  }
+}
+
+test "a hint is the one that trying every flip gives, in piles whose rings are much alike" (
   seed: Seed,
   right: u8,
   picks: List<u8>,
 ) {
   set_time_limit(120s)
   puzzle = crowded_puzzle(seed)
-  bench = half_built(puzzle, right, picks)
-  urn = bench.urn()
-  var beginnings = Set<List<Ring>>()
-  for win in every_win(puzzle) {
-    for count in 0..=win.size { beginnings.add(win[..count]) }
+  expect_the_right_hint(half_built(puzzle, right, picks), puzzle.jugs, every_win(puzzle))
+}
+
+// Tries the urn, and every taller one that can be stacked on it.
+fn expect_right_hints_above(bench: Bench, jugs: [Cups], wins: Set<List<Ring>>) {
+  expect_the_right_hint(bench, jugs, wins)
+  for id, lying in bench.rings {
+    if bench.stack.has(id) { continue }
+    for ring in Set.of([lying, lying.flipped()]) {
+      var taller = bench
+      if taller.add_like(ring) { expect_right_hints_above(taller, jugs, wins) }
+    }
+  }
+}
+
+test "it's the one that trying every flip gives for every stack of the first eight piles" {
+  set_time_limit(120s)
+  puzzle = collection.numbered(each(1..=8))
+  expect_right_hints_above(Bench(puzzle.pile), puzzle.jugs, every_win(puzzle))
+}
+
+test "hints only flip a winning urn whose rings have been flipped, and a spare on top stays" (
+  size: PileSize,
+  seed: Seed,
+  turned: [Bool; 9],
+) {
+  set_time_limit(120s)
+  puzzle = potter.throw(size, seed, "A pile")
+  var bench = Bench.rebuilt(puzzle.pile, puzzle.design)
+  for id in 0..puzzle.pile.size { _ = bench.add(id) }
+  won = copy bench
+  for at in 0..puzzle.design.size {
+    if turned[at] { _ = bench.flip(bench.stack[at]) }
   }
 
-  match hint(bench, puzzle.jugs) {
-    :pour => expect wins_by_the_cup(urn, puzzle.jugs)
-    :add(ring) => expect beginnings.has(urn + [ring])
-    :cut_down_to(count) => expect beginnings.has(urn[..count]) and not beginnings.has(urn[..=count])
-  }
+  expect follow_hints(puzzle, edit bench) and bench == won
 }
 
 test "a hint takes off only the rings that are in the way" {

@@ -1,5 +1,6 @@
-// What the solver's claims say, and the two facts that their proof rests on: the solver never gives
-// up on the foot of a winning urn, and it always finds that urn's next ring on the shelf.
+// What the solver's claims say, and the three facts that their proof rests on: the solver never
+// gives up on the foot of a winning urn, it always finds that urn's next ring on the shelf, and a
+// ring's line shows whether it has to be flipped.
 import ./bench { Bench }
 import ./every_line
 import ./pouring { has_line_at, wins }
@@ -19,21 +20,39 @@ pub spec fn can_win_from(pile: [Ring], foot: [Ring], jugs: [Cups]) -> Bool {
   any goal: Bench { is_win_from(goal, pile, foot, jugs) }
 }
 
-// The same, except that any ring of `foot` may first be flipped where it stands. That leaves its
-// joints whole if it has none, or if its rims are equal.
+// Whether `urn` begins with `foot`, once some of the foot's rings have been flipped where they
+// stand. A flip leaves a ring's joints whole if it has none, or if its rims are equal.
+pub spec fn begins_with_flipped(urn: [Ring], foot: [Ring]) -> Bool {
+  foot.size <= urn.size and every at, ring in foot {
+    urn[at] == ring
+      or urn[at] == ring.flipped() and (foot.size == 1 or ring.shape.bottom == ring.shape.top)
+  }
+}
+
+// Such a win may need no flips at all.
 pub spec fn is_win_by_flips(goal: Bench, pile: [Ring], foot: [Ring], jugs: [Cups]) -> Bool {
-  goal.pile == pile
-    and wins(goal.urn(), jugs)
-    and foot.size <= goal.stack.size
-    and every at, ring in foot {
-      goal.urn()[at] == ring
-        or goal.urn()[at] == ring.flipped()
-          and (foot.size == 1 or ring.shape.bottom == ring.shape.top)
-    }
+  goal.pile == pile and begins_with_flipped(goal.urn(), foot) and wins(goal.urn(), jugs)
 }
 
 pub spec fn can_win_by_flips(pile: [Ring], foot: [Ring], jugs: [Cups]) -> Bool {
   any goal: Bench { is_win_by_flips(goal, pile, foot, jugs) }
+}
+
+pub spec fn needs_a_flip(goal: Bench, bench: Bench, jugs: [Cups]) -> Bool {
+  has_a_line_for_each_jug(bench.pile, jugs)
+    and is_win_by_flips(goal, bench.pile, bench.urn(), jugs)
+    and not goal.urn().starts_with(bench.urn())
+}
+
+// The ring's own button would flip it, and the urn could then still win.
+pub spec fn is_safe_flip(bench: Bench, at: Int, jugs: [Cups]) -> Bool {
+  0 <= at < bench.stack.size
+    and bench.can_flip(bench.stack[at])
+    and can_win_by_flips(bench.pile, bench.urn().with_item_at(at, bench.urn()[at].flipped()), jugs)
+}
+
+pub spec fn first_differs_at(urn: [Ring], other: [Ring], at: Int) -> Bool {
+  urn[at] != other[at] and every lower in 0..at { urn[lower] == other[lower] }
 }
 
 pub spec fn has_no_repeats(urns: [List<Ring>]) -> Bool {
@@ -82,6 +101,36 @@ pub proof fn the_foot_of_a_win_has_the_right_lines(goal: Bench, bench: Bench, ju
   } by {
     a_foot_keeps_its_lines(goal.urn(), bench.stack.size, level)
     a_win_has_lines_only_at_its_stops(goal, jugs, level)
+  }
+}
+
+proof fn flips_keep_the_levels(urn: [Ring], other: [Ring], count: Int) {
+  require 0 <= count <= urn.size and count <= other.size
+  require every at in 0..count { urn[at].cups == other[at].cups }
+  claim urn[..count].sum(ring => ring.cups) == other[..count].sum(ring => ring.cups)
+
+  if count > 0 { flips_keep_the_levels(urn, other, count - 1) }
+}
+
+proof fn a_level_is_in_one_ring(urn: [Ring], at: Int, cups: Int) {
+  require 0 <= at < urn.size and 0 < cups < urn[at].cups
+  claim has_line_at(urn, urn[..at].sum(ring => ring.cups) + cups)
+    == (urn[at].line is some(line) and line == cups)
+}
+
+pub proof fn a_win_flips_just_the_stray_lines(goal: Bench, foot: [Ring], jugs: [Cups], at: Int) {
+  require has_a_line_for_each_jug(goal.pile, jugs), is_win_by_flips(goal, goal.pile, foot, jugs)
+  require 0 <= at < foot.size
+  claim if foot.size > 1 {
+    (goal.urn()[at] != foot[at])
+      == (foot[at].line is some(line)
+        and not is_stop(jugs, foot[..at].sum(ring => ring.cups) + line))
+  }
+
+  flips_keep_the_levels(goal.urn(), foot, at)
+  if foot[at].line is some(line) {
+    a_level_is_in_one_ring(goal.urn(), at, line)
+    a_win_has_lines_only_at_its_stops(goal, jugs, foot[..at].sum(ring => ring.cups) + line)
   }
 }
 
