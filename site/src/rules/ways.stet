@@ -112,12 +112,6 @@ proof fn flips_keep_the_levels(urn: [Ring], other: [Ring], count: Int) {
   if count > 0 { flips_keep_the_levels(urn, other, count - 1) }
 }
 
-proof fn a_level_is_in_one_ring(urn: [Ring], at: Int, cups: Int) {
-  require 0 <= at < urn.size and 0 < cups < urn[at].cups
-  claim has_line_at(urn, urn[..at].sum(ring => ring.cups) + cups)
-    == (urn[at].line is some(line) and line == cups)
-}
-
 pub proof fn a_win_flips_just_the_stray_lines(goal: Bench, foot: [Ring], jugs: [Cups], at: Int) {
   require has_a_line_for_each_jug(goal.pile, jugs), is_win_by_flips(goal, goal.pile, foot, jugs)
   require 0 <= at < foot.size
@@ -129,7 +123,6 @@ pub proof fn a_win_flips_just_the_stray_lines(goal: Bench, foot: [Ring], jugs: [
 
   flips_keep_the_levels(goal.urn(), foot, at)
   if foot[at].line is some(line) {
-    a_level_is_in_one_ring(goal.urn(), at, line)
     a_win_has_lines_only_at_its_stops(goal, jugs, foot[..at].sum(ring => ring.cups) + line)
   }
 }
