@@ -17,6 +17,32 @@ test "the address chooses the puzzle, and a bad one falls back on the last that 
   }
 }
 
+test "a link that names no puzzle says so, until the next move" {
+  tab = open_tab("/?urn=3")
+  stack(tab, [1])
+  tab.visit(each("/?urn=large-4821.", "/?urn=13", "/?urn=large-100000"))
+  expect message(tab) == "That link doesn't name a puzzle, so here is The Goblet."
+  expect tab.address() == "/?urn=3" and tab.count(css(".stacked-ring")) == 1
+  tab.click("Take off ring 1")
+  expect message(tab) == "Pick a ring from the shelf to begin the urn."
+}
+
+test "an address that asks for no puzzle isn't called a broken link" {
+  tab = open_tab("/?urn=3")
+  tab.visit(each("/", "/?urn=", "/?urn", "/?from=mail"))
+  expect message(tab) == "Pick a ring from the shelf to begin the urn."
+  expect tab.address() == "/?urn=3"
+}
+
+test "a broken link says so even if the puzzle that opens has been won" {
+  tab = open_tab("/")
+  stack(tab, [1, 3, 2])
+  pour_all(tab)
+  tab.visit("/?urn=vase")
+  expect message(tab) == "That link doesn't name a puzzle, so here is The Beaker."
+  expect tab.count(css(".fired .band")) == 2 and tab.texts(css(".tally")) == ["1/12"]
+}
+
 test "an unfinished urn is still on the wheel after a reload, and a win needs its pour" {
   tab = open_tab("/")
   stack(tab, [1, 3, 2])
