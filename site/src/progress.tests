@@ -43,6 +43,44 @@ test "a broken link says so even if the puzzle that opens has been won" {
   expect tab.count(css(".fired .band")) == 2 and tab.texts(css(".tally")) == ["1/12"]
 }
 
+// What can happen to a puzzle's code on its way to a friend.
+type Mishap = added_before(Text) | added_after(Text) | cut_short(u8) | retyped(Text)
+
+fn after(mishap: Mishap, code: Str) -> Text {
+  match mishap {
+    :added_before(extra) => extra + code
+    :added_after(extra) => code + extra
+    :cut_short(size) => code.first_bytes(Int(size) % code.size)
+    :retyped(text) => text
+  }
+}
+
+test "any link opens the puzzle that it names, or else says so and changes nothing that's saved" (
+  played: Choice,
+  stacked: u8,
+  has_won: Bool,
+  sent: Choice,
+  mishap: Mishap,
+) {
+  set_time_limit(6m)
+  puzzle = played.puzzle()
+  urn = puzzle.design[..puzzle.design.size - Int(stacked) % (puzzle.design.size + 1)]
+  tab = open_with(played.code(), urn, has_won: has_won)
+  kept = tab.stored(:local, "measuring-urn")
+  (usual_message, picture) = (message(tab), tab.name_of(css(".stage")))
+
+  code = after(mishap, sent.code())
+  tab.visit("/?urn={code.percent_encode()}")
+  if choice.parse(code) is some(named) {
+    expect tab.texts(css("h2")) == [named.puzzle().name] and not message(tab).contains("link")
+  } else {
+    apology = "That link doesn't name a puzzle, so here is {puzzle.name}."
+    expect message(tab) == if code.is_empty() { usual_message } else { apology }
+    expect tab.address() == "/?urn={played.code()}" and tab.name_of(css(".stage")) == picture
+    expect tab.stored(:local, "measuring-urn") == kept
+  }
+}
+
 test "an unfinished urn is still on the wheel after a reload, and a win needs its pour" {
   tab = open_tab("/")
   stack(tab, [1, 3, 2])
