@@ -14,17 +14,6 @@ It's written in Stet, whose pages are experimental. It has only been tried in Ch
 After a change to the potter or the solver, also run `stet run slow/every_pile.stet`. It throws all
 300,000 fresh piles, which takes about two minutes.
 
-## Questions for the owner
-
-The brief doesn't settle these.
-
-1. **Is fifty enough for fresh piles?** The 51st win drops the oldest without a word, and so does the
-   51st urn that's set aside. Keeping them all would take a store that can grow.
-2. **Should two tabs on the same puzzle share one urn?** Each has its own, and the one that was
-   played last is what's saved, even if the other had got further.
-3. **Should a mistyped address say so?** It opens the last puzzle that was played, so a friend with a
-   broken link may not notice that they have another.
-
 ## Playing
 
 - Click a ring, or drag it to the wheel, to put it on the urn. Click it again to take it off, along
@@ -35,9 +24,16 @@ The brief doesn't settle these.
 - **Hint** makes one move toward a win, and **Undo** takes any move back. The **?** lists the keys.
 - The **Cabinet** has twelve urns, and shows each in the shape that you gave it. It also offers
   fresh piles in three sizes. A puzzle's address can be sent to a friend.
+- A link that names no puzzle opens the one that was played last. The message under the urn says so
+  until the next move, hint, pour or puzzle. An address with no `urn`, or an empty one, opens that
+  puzzle too, without the message.
 
-The browser keeps your wins, and each puzzle's urn as you left it. Of fresh piles, it keeps the last
-50 wins and the last 50 urns that were set aside.
+The browser keeps your wins, and each puzzle's urn as you left it. There are two limits:
+
+- Of fresh piles, it keeps the last 50 wins and the last 50 urns that were set aside. Older ones go
+  without a word.
+- Two tabs on the same puzzle each have their own urn. The one that was played last is what's saved,
+  even if the other had got further.
 
 ## The rules
 
@@ -53,6 +49,7 @@ The browser keeps your wins, and each puzzle's urn as you left it. Of fresh pile
 10. Every puzzle can be won, and its address always means the same jugs and rings.
 11. A hint never takes off a ring that could have stayed, whether as it stood or flipped in its place.
 12. Following hints from any urn ends in a win, and never flips a ring back and forth.
+13. A link that names no puzzle says so, and costs the player no urn and no win.
 
 Where the brief is silent, I decided that plain rings may be left over, that any ring can be the
 lowest, and that a ring has at most one line. So that a player can reason exactly, each ring holds a
@@ -124,6 +121,7 @@ says what the page draws, or that a call ever ends.
 
 - That an address keeps its puzzle. The tests pin the twelve urns and about a hundred fresh piles of
   each size. slow/every_pile.stet pins them all, and shows that every seed does give a pile.
+- That a link that names no puzzle says so and changes nothing that's saved, for generated links.
 - That following hints ends in a win, and flips no ring twice, from generated stacks of set and
   fresh piles.
 - That the volume formula agrees with adding up thin discs. The rings, lines and bands of all twelve

@@ -26,7 +26,7 @@ pub var next_seed: Seed = 0
 live ways = solver.winning_urns(Bench(@puzzle.pile), @puzzle.jugs).size
 live ways_found = solver.count_ways(progress.wins(@chosen) + [@urn])
 
-// Why the last move was refused, or what a hint did. The next move clears it.
+// Why the last move was refused, what a hint did, or that a link was broken. The next move clears it.
 var notice: Text? = none
 
 pub live message: Text = @notice else match pour.phase {
@@ -36,13 +36,20 @@ pub live message: Text = @notice else match pour.phase {
   :won => words.win(@puzzle.is_potters_shape(@urn), @ways_found, @ways)
 }
 
+// Correcting the address starts the task below again, and this tells it why.
+var was_link_broken = false
+
 // The address says which puzzle is open, so that it can be shared, and Back works.
 task follow_address {
   restart on router.url
 
-  if choice.parse(router.query("urn") else "") is some(asked) {
+  code = router.query("urn") else ""
+  if choice.parse(code) is some(asked) {
     open(asked)
+    if @was_link_broken { @notice = words.broken_link(@puzzle.name) }
+    @was_link_broken = false
   } else {
+    @was_link_broken = not code.is_empty()
     router.replace("?urn={(progress.last_played() else Choice.numbered(1)).code()}")
   }
 }

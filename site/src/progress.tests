@@ -43,6 +43,33 @@ test "a broken link says so even if the puzzle that opens has been won" {
   expect tab.count(css(".fired .band")) == 2 and tab.texts(css(".tally")) == ["1/12"]
 }
 
+test "a broken link names the fresh pile that opens, or the first urn if none has been played" {
+  tab = open_tab("/?urn=small-")
+  expect message(tab) == "That link doesn't name a puzzle, so here is The Beaker."
+  for address in ["/?urn=small-0", "/?urn=small-"] { tab.visit(address) }
+  expect message(tab) == "That link doesn't name a puzzle, so here is Pile No. 0."
+}
+
+test "the word about a broken link stays until a move, a hint, a pour or another puzzle" {
+  tab = open_with("1", collection.numbered(1).design[..1])
+  tab.visit("/?urn=%")
+  for button in ["Cabinet", "Close", "Turn the sound on", "Turn the sound off"] {
+    tab.click(button)
+  }
+
+  wait(1m)
+  expect message(tab) == "That link doesn't name a puzzle, so here is The Beaker."
+
+  each(tab.press("f"), tab.press("h"), tab.press("p"), {
+    tab.click("Cabinet")
+    tab.click(css(".cabinet li:nth-child(2) a"))
+    expect message(tab) == "Pick a ring from the shelf to begin the urn."
+    tab.back()
+  })
+
+  expect not message(tab).contains("link")
+}
+
 // What can happen to a puzzle's code on its way to a friend.
 type Mishap = added_before(Text) | added_after(Text) | cut_short(u8) | retyped(Text)
 

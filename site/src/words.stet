@@ -70,6 +70,8 @@ pub fn win(is_potters_shape: Bool, found: Int, ways: Int) -> Text {
   "{praise} You've found {found} of the {ways} ways."
 }
 
+pub fn broken_link(opened: Str) -> Text { "That link doesn't name a puzzle, so here is {opened}." }
+
 pub fn hint(given: Hint, stacked: Int) -> Text {
   match given {
     :pour => "This urn is right as it stands. Pour!"
