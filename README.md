@@ -6,10 +6,12 @@ turns on the wheel with its bands of liquid.
 
 It's written in Stet, whose pages are experimental. It has only been tried in Chromium.
 
-    stet run --watch    # serves it at http://127.0.0.1:8080
-    stet test           # runs the tests, many of them in Chromium
-    stet prove          # proves the claims
-    stet release        # writes the site to site/dist
+    stet run --watch        # serves it at http://127.0.0.1:8080
+    stet test --scripts     # runs the tests, many of them in Chromium
+    stet prove              # proves the claims
+    stet release --scripts  # writes the site to site/dist
+
+Without `--scripts`, the tests of colors are left out, since they start a script to read screenshots.
 
 After a change to the potter or the solver, also run `stet run slow/every_pile.stet`. It throws all
 300,000 fresh piles, which takes about two minutes.
@@ -128,6 +130,8 @@ says what the page draws, or that a call ever ends.
   urns are read back from the page, and measured against such discs.
 - That the finished urn turns, that a jug keeps its color from the row to its band, and when a
   line's tag turns green.
+- The colors on the screen, which are read from the pixels of the first urn: its two bands while
+  they're poured and as it turns, its painted lines, and its blue, green and red levels.
 - That it's the last 50 wins and urns of fresh piles that are kept.
 - Whether a win is called the potter's shape, which is measured for every win of 900 fresh piles.
 - Which sound a jug makes when it meets its line or misses, and that none is made with the sound off.
@@ -135,8 +139,8 @@ says what the page draws, or that a call ever ends.
 - The rest of the page: its figures and messages, dragging, keys and addresses, and that it hands
   the rules the right urn and jugs.
 
-No test hears what the browser makes of a sound, or reads the colors in the style sheets. How the
-page looks was judged from pictures.
+No test hears what the browser makes of a sound, or reads any other color in the style sheets. The
+rest of the page's look was judged from pictures.
 
 ## The code
 

@@ -26,7 +26,8 @@ pub var next_seed: Seed = 0
 live ways = solver.winning_urns(Bench(@puzzle.pile), @puzzle.jugs).size
 live ways_found = solver.count_ways(progress.wins(@chosen) + [@urn])
 
-// Why the last move was refused, what a hint did, or that a link was broken. The next move clears it.
+// Why the last move was refused, what a hint did, or that a link was broken. The next move clears
+// it.
 var notice: Text? = none
 
 pub live message: Text = @notice else match pour.phase {

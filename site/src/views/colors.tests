@@ -1,0 +1,83 @@
+// These look at the pixels that Chromium has drawn, so they see what the style sheets do. They
+// start read_pixels.mjs, and so they only run under `stet test --scripts`.
+import test_tabs { BrowserTab, becomes_true, css, open_tab, wait }
+import ../playing { message, pour_all, stack }
+import ./reading { Point, nth }
+
+data Pixel { r: Int, g: Int, b: Int }
+
+port Screenshots {
+  pixels(name: Str, points: [Point]) -> List<Pixel>
+}
+
+with test_tabs
+with Screenshots = process("read_pixels.mjs")
+
+table Color | r: Int | g: Int | b: Int {
+  honey     | 242    | 177    | 52
+  wine      | 207    | 58     | 102
+  blue      | 33     | 73     | 176
+  green     | 29     | 122    | 72
+  red       | 185    | 45     | 45
+}
+
+// This allows for some shading. The closest two colors, wine and red, are 62 apart.
+const nearness = 30
+
+fn Pixel.looks(self, color: Color) -> Bool {
+  (@r - color.r).pow(2) + (@g - color.g).pow(2) + (@b - color.b).pow(2) < nearness * nearness
+}
+
+// For each element, the colors that fill at least a fifth of its box. The picture is left in
+// tmp/screenshots.
+fn colors_of(tab: BrowserTab, selector: Str, picture: Str) -> List<List<Color>> {
+  tab.screenshot(picture)
+  tab.bounding_boxes(css(selector)).map(box => {
+    grid = List.filled_by(400, at => Point {
+      x: box.x + box.width * (F64(at % 20) + 0.5) / 20.0,
+      y: box.y + box.height * (F64(at / 20) + 0.5) / 20.0,
+    })
+
+    pixels = Screenshots.pixels(picture, grid)
+    Color.all.filter(color => pixels.count(pixel => pixel.looks(color)) * 5 >= grid.size)
+  })
+}
+
+test "the lower band is honey and the upper is wine, as the wine is poured and as the urn turns" {
+  set_time_limit(120s)
+  tab = open_tab("/?urn=1")
+  stack(tab, [1, 3, 2])
+  tab.set_frame_rate(10)
+  tab.click("Pour")
+  expect becomes_true(3s, () => tab.count(css(".band")) == 2)
+  wait(500ms)
+  expect message(tab) == "Pouring the wine jug…" and tab.count(css(".stream")) == 1
+  expect colors_of(tab, ".band", "bands-pouring") == [[:honey], [:wine]]
+
+  wait(4s)
+  expect colors_of(tab, ".fired .band", "bands-turning") == [[:honey], [:wine]]
+}
+
+test "a painted line can be seen, on the shelf and in the urn" {
+  set_time_limit(120s)
+  tab = open_tab("/?urn=1")
+  expect colors_of(tab, ".shelf .paint", "lines-on-shelf") == [[:blue], [:blue]]
+  stack(tab, [1, 2])
+  wait(1s)
+  expect colors_of(tab, ".stacked-ring .paint", "lines-in-urn") == [[:blue], [:blue]]
+}
+
+test "a level is blue until its jug has met it, and red in the row if its jug has missed" {
+  set_time_limit(120s)
+  tab = open_tab("/?urn=1")
+  stack(tab, [1, 2])
+  wait(1s)
+  expect tab.texts(css(".line-tag")) == ["4", "8"]
+  expect colors_of(tab, ".line-tag rect", "levels-dry") == [[:blue], [:blue]]
+  expect colors_of(tab, ".jugs .stop", "levels-dry") == [[:blue], [:blue]]
+
+  pour_all(tab)
+  wait(1s)
+  expect colors_of(tab, ".line-tag rect", "levels-poured") == [[:green], [:blue]]
+  expect colors_of(tab, ".jugs .stop", "levels-poured") == [[:green], [:red]]
+}
