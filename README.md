@@ -11,7 +11,7 @@ It's written in Stet, whose pages are experimental. It has only been tried in Ch
     stet prove              # proves the claims
     stet release --scripts  # writes the site to site/dist
 
-Without `--scripts`, the tests of colors are left out, since they start a script to read screenshots.
+Without `--scripts`, the tests of colors are left out. test/colors.sh runs just those.
 
 After a change to the potter or the solver, also run `stet run slow/every_pile.stet`. It throws all
 300,000 fresh piles, which takes about two minutes.

@@ -1,6 +1,7 @@
-// These look at the pixels that Chromium has drawn, so they see what the style sheets do. They
-// start read_pixels.mjs, and so they only run under `stet test --scripts`.
-import test_tabs { BrowserTab, becomes_true, css, open_tab, wait }
+// These look at the pixels that Chromium has drawn, so they see what the style sheets do.
+// test/colors.sh runs them. They're marked browser_only so that a plain `stet test`, which may not
+// start read_pixels.mjs, leaves them out.
+import test_tabs { BrowserTab, becomes_true, browser_only, css, open_tab, wait }
 import ../playing { message, pour_all, stack }
 import ./reading { Point, nth }
 
@@ -44,6 +45,7 @@ fn colors_of(tab: BrowserTab, selector: Str, picture: Str) -> List<List<Color>> 
 }
 
 test "the lower band is honey and the upper is wine, as the wine is poured and as the urn turns" {
+  browser_only()
   set_time_limit(120s)
   tab = open_tab("/?urn=1")
   stack(tab, [1, 3, 2])
@@ -59,6 +61,7 @@ test "the lower band is honey and the upper is wine, as the wine is poured and a
 }
 
 test "a painted line can be seen, on the shelf and in the urn" {
+  browser_only()
   set_time_limit(120s)
   tab = open_tab("/?urn=1")
   expect colors_of(tab, ".shelf .paint", "lines-on-shelf") == [[:blue], [:blue]]
@@ -68,6 +71,7 @@ test "a painted line can be seen, on the shelf and in the urn" {
 }
 
 test "a level is blue until its jug has met it, and red in the row if its jug has missed" {
+  browser_only()
   set_time_limit(120s)
   tab = open_tab("/?urn=1")
   stack(tab, [1, 2])

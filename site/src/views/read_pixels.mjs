@@ -1,6 +1,6 @@
 #!/usr/bin/env node
 // Answers the Screenshots port of colors.tests, since a test can't open a file itself. Each call and
-// each answer is a line of JSON (`stet doc TESTS.process`).
+// each answer is a line of JSON (`stet doc TESTS.port`).
 import { readFileSync } from "node:fs";
 import { createInterface } from "node:readline";
 import { inflateSync } from "node:zlib";
