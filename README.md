@@ -22,7 +22,15 @@ After a change to the potter or the solver, also run `stet run slow/every_pile.s
   with any rings over it. The ↑↓ button flips it, and a ring that only fits upside down flips itself.
 - The round stamps are a ring's rim sizes. The numbers beside it are the cups that it holds, counted
   apart over and under its line.
-- **Pour** empties the jugs in order, and stops at the first that misses. Changing the urn drains it.
+- The **board** beside the wheel holds one *piece* of joined rings. **Lift** (or dragging) moves a
+  shelf ring there, or a ring of the urn with all those over it, and they go under any piece that's
+  there. **Put on** (or dragging the piece to the wheel) moves the piece to the top of the urn, and
+  **Turn over** turns it upside down. Click a ring of the piece to return it to the shelf, along with
+  any rings under it.
+- The figures beside the piece are the cups from its bottom to its first line, from each line to the
+  next, and from there to its top. Pointing at Put on shows where its lines would be in the urn.
+- **Pour** empties the jugs in order, and stops at the first that misses. Changing the urn drains it,
+  and the jugs are shown empty until then.
 - **Hint** makes one move toward a win, and **Undo** takes any move back. The **?** lists the keys.
 - The **Cabinet** has twelve urns, and shows each in the shape that you gave it. It also offers
   fresh piles in three sizes. A puzzle's address can be sent to a friend.
@@ -30,12 +38,12 @@ After a change to the potter or the solver, also run `stet run slow/every_pile.s
   until the next move, hint, pour or puzzle. An address with no `urn`, or an empty one, opens that
   puzzle too, without the message.
 
-The browser keeps your wins, and each puzzle's urn as you left it. There are two limits:
+The browser keeps your wins, and each puzzle's urn and piece as you left them. There are two limits:
 
-- Of fresh piles, it keeps the last 50 wins and the last 50 urns that were set aside. Older ones go
-  without a word.
-- Two tabs on the same puzzle each have their own urn. The one that was played last is what's saved,
-  even if the other had got further.
+- Of fresh piles, it keeps the last 50 wins and the last 50 urns that were set aside, each with its
+  piece. A bare wheel with a piece counts as one. Older ones go without a word.
+- Two tabs on the same puzzle each have their own urn and piece. The one that was played last is
+  what's saved, even if the other had got further.
 
 ## The rules
 
@@ -52,12 +60,17 @@ The browser keeps your wins, and each puzzle's urn as you left it. There are two
 11. A hint never takes off a ring that could have stayed, whether as it stood or flipped in its place.
 12. Following hints from any urn ends in a win, and never flips a ring back and forth.
 13. A link that names no puzzle says so, and costs the player no urn and no win.
+14. Every ring is in just one place: the shelf, the urn or the board. Rule 1 holds for the piece too.
+15. What's lifted or put on joins as it stands if it fits, and otherwise turned over. If neither end
+    fits, nothing changes, and the message names the rim that it lacks.
+16. Only the urn is poured and judged. A move that leaves the urn alone doesn't drain it.
+17. A hint never takes apart a piece that a win from the urn as it stands could keep.
 
 Where the brief is silent, I decided that plain rings may be left over, that any ring can be the
 lowest, and that a ring has at most one line. So that a player can reason exactly, each ring holds a
 whole number of cups, and is made just as tall as its shape needs for that.
 
-A hint makes the first of these moves that applies:
+A hint counts the board's rings as available, and makes the first of these moves that applies:
 
 1. If the urn wins, it says to pour.
 2. If adding rings can win, it adds one.
@@ -65,6 +78,21 @@ A hint makes the first of these moves that applies:
    ring that has to be flipped. That's only ever a flip that the ring's own button would allow.
 4. It takes rings off, down to the tallest foot that can win by such flips and by adding rings. A
    foot of one ring can always be flipped. The flip is left for the next hint.
+
+Only the second of those touches the board. A win *keeps* the piece if it needs none of its rings, or
+has them all still joined, either way up, perhaps with rings flipped in place. If there's a piece, the
+hint looks at the wins that begin with the urn as it stands, and in place of adding any ring:
+
+1. If one has the piece next, it puts the piece on as that win has it, unchanged if that can win.
+2. If one keeps the piece, it adds that win's next ring from the shelf.
+3. Otherwise it returns the piece's rings to the shelf.
+
+About the board, I decided that:
+
+- "Flipped in place" means a flip that the ring's own button allows, as it does in the urn.
+- A win may have plain rings of the piece over its last line.
+- A piece that's dropped anywhere but on the wheel stays on the board.
+- Lift is refused for a ring that's on the board already.
 
 ## What's proved
 
