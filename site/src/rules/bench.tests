@@ -31,8 +31,47 @@ test "rebuilding stops at a ring that's not in the pile, is used up or doesn't j
   }
 }
 
+test "what's lifted goes under the piece, turned over if it only fits that way" {
+  var bench = Bench.rebuilt(pile, [flare, barrel])
+  expect bench.lift(2) and bench.piece() == [shoulder]
+  expect not bench.lift(0) and not bench.lift(2) and bench.urn() == [flare, barrel]
+
+  bench.turn_over()
+  expect bench.lift(0) and bench.urn().is_empty()
+  expect bench.piece() == [flare, barrel, shoulder.flipped()]
+
+  bench = Bench.rebuilt(pile, [barrel, flare.flipped()])
+  expect bench.flip(2) and bench.lift(2) and bench.lift(1) and bench.board == [0, 1, 2]
+  expect bench.piece() == [flare, barrel.flipped(), shoulder.flipped()]
+}
+
+test "the piece is put on as it stands, or turned over, or not at all" {
+  var bench = Bench(pile)
+  expect not bench.put_on() and bench.lift(1) and bench.lift(0) and not bench.add(1)
+  expect bench.add(3) and not bench.put_on() and bench.piece() == [flare, barrel]
+
+  bench.cut_down_to(0)
+  if each(false, true) {
+    expect bench.put_on() and bench.urn() == [flare, barrel]
+  } else {
+    expect bench.add(2) and bench.put_on()
+    expect bench.urn() == [shoulder, barrel.flipped(), flare.flipped()]
+  }
+
+  expect bench.board.is_empty()
+}
+
+test "a ring in the piece flips only if its joints stay whole" {
+  var bench = Bench(pile)
+  expect bench.lift(0) and bench.flip(0) and bench.lift(1)
+  expect not bench.flip(0) and bench.flip(1)
+  expect bench.piece() == [barrel.flipped(), flare.flipped()]
+  bench.return_lowest(1)
+  expect bench.board == [0] and bench.is_on_shelf(1) and bench.flip(0)
+}
+
 type PileId = Int where 0 <= it < 4
-type Move = add(PileId) | flip(PileId) | cut(PileId)
+type Move = add(PileId) | flip(PileId) | cut(PileId) | lift(PileId) | turn_over | put_on | put_back
 
 test "whatever is done, the pile keeps its rings and the urn can be rebuilt" (moves: List<Move>) {
   var bench = Bench(pile)
@@ -41,7 +80,13 @@ test "whatever is done, the pile keeps its rings and the urn can be rebuilt" (mo
       :add(id) => _ = bench.add(id)
       :flip(id) => _ = bench.flip(id)
       :cut(count) => bench.cut_down_to(count)
+      :lift(id) => _ = bench.lift(id)
+      :turn_over => bench.turn_over()
+      :put_on => _ = bench.put_on()
+      :put_back => bench.return_lowest(min(1, bench.board.size))
     }
+
+    expect Set.of(bench.stack + bench.board).size == bench.stack.size + bench.board.size
 
     for id, ring in bench.rings { expect ring == pile[id] or ring == pile[id].flipped() }
     expect Bench.rebuilt(pile, bench.urn()).urn() == bench.urn()
