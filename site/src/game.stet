@@ -59,7 +59,8 @@ task follow_address {
 fn open(asked: Choice) {
   stop_pouring()
   wins = progress.wins(asked)
-  @current = Attempt(asked, progress.urn_left_in(asked) else (wins.last() else []), wins)
+  left = progress.urn_left_in(asked) else (wins.last() else [])
+  @current = Attempt(asked, left, wins, piece: progress.piece_left_in(asked))
   @next_seed = Random.below(100_000)
   @history.clear()
   @notice = none

@@ -11,6 +11,8 @@ pub fn last_played() -> Choice? { choice.parse((try @saved.value.on_wheel).code)
 
 pub fn urn_left_in(chosen: Choice) -> List<Ring>? { @saved.value.urn_left_in(chosen.code()) }
 
+pub fn piece_left_in(chosen: Choice) -> List<Ring> { @saved.value.piece_left_in(chosen.code()) }
+
 pub fn keep_on_wheel(attempt: Attempt) { @saved.change(it => it.keep_on_wheel(attempt)) }
 
 pub fn wins(chosen: Choice) -> List<List<Ring>> { @saved.value.wins_of(chosen) }

@@ -37,23 +37,30 @@ pub type Attempt {
   // Only an urn that wins is fired.
   claim if @phase == :won { pouring.wins(@bench.urn(), @puzzle.jugs) }
 
-// Opens a puzzle with as much of `urn` as its pile allows. If that's among the urns that have won
-// it before, it needn't be poured again.
-pub fn Attempt.new(chosen: Choice, urn: [Ring], earlier_wins: [List<Ring>]) -> Attempt {
+// Opens a puzzle with as much of `urn` and `piece` as its pile allows. If the urn is among those
+// that have won it before, it needn't be poured again.
+pub fn Attempt.new(
+  chosen: Choice,
+  urn: [Ring],
+  earlier_wins: [List<Ring>],
+  piece: [Ring] = [],
+) -> Attempt {
   claim result.chosen == chosen and result.phase is :dry | :won
   claim if ways.can_be_stacked(result.puzzle.pile, urn) { result.bench.urn() == urn }
+  claim if ways.can_be_set_out(result.puzzle.pile, urn, piece) { result.bench.piece() == piece }
   claim (result.phase == :won)
     == (earlier_wins.has(result.bench.urn())
       and pouring.wins(result.bench.urn(), result.puzzle.jugs))
 
   puzzle = chosen.puzzle()
-  bench = Bench.rebuilt(puzzle.pile, urn)
+  var bench = Bench.rebuilt(puzzle.pile, urn)
+  bench.lay_piece(piece)
   has_won = earlier_wins.has(bench.urn()) and pouring.wins(bench.urn(), puzzle.jugs)
   phase: Phase = if has_won { :won } else { :dry }
   Attempt { chosen, puzzle, bench, phase, drops: 0, poured_into: proof_only(bench.urn()) }
 }
 
-// Changing the urn drains it. Flipping a ring on the shelf doesn't.
+// Changing the urn drains it. A move on the shelf or the board doesn't.
 pub fn Attempt.rearrange(edit self, take next: Bench) {
   require next.pile == @puzzle.pile
   claim @chosen == old @chosen and @bench == next

@@ -264,3 +264,17 @@ pub fn Bench.rebuilt(pile: [Ring], urn: [Ring]) -> Bench {
 
   bench
 }
+
+// Lays as much of `wanted` on the empty board as the shelf allows. It isn't trusted either.
+pub fn Bench.lay_piece(edit self, wanted: [Ring]) {
+  require @board.is_empty()
+  claim @pile == old @pile and @urn() == old @urn() and wanted.starts_with(@piece())
+  claim if ways.can_be_set_out(@pile, @urn(), wanted) { @piece() == wanted }
+
+  for ring in wanted {
+    id = @find_on_shelf(ring) else return
+    if @board.last() is some(top) and @rings[top].shape.top != ring.shape.bottom { return }
+    @rings[id] = ring
+    @board.push(id)
+  }
+}

@@ -70,10 +70,18 @@ test "a ring in the piece flips only if its joints stay whole" {
   expect bench.board == [0] and bench.is_on_shelf(1) and bench.flip(0)
 }
 
+test "a saved piece stops at a ring that's not in the pile, is in use or doesn't join" {
+  for wrong in [Ring(4, 4, cups: 9), barrel, flare.flipped(), hoop] {
+    var bench = Bench.rebuilt(pile, [barrel])
+    bench.lay_piece([flare, wrong, shoulder.flipped()])
+    expect bench.piece() == [flare] and bench.urn() == [barrel]
+  }
+}
+
 type PileId = Int where 0 <= it < 4
 type Move = add(PileId) | flip(PileId) | cut(PileId) | lift(PileId) | turn_over | put_on | put_back
 
-test "whatever is done, the pile keeps its rings and the urn can be rebuilt" (moves: List<Move>) {
+test "whatever is done, the pile keeps its rings and the bench can be rebuilt" (moves: List<Move>) {
   var bench = Bench(pile)
   for move in moves {
     match move {
@@ -89,6 +97,8 @@ test "whatever is done, the pile keeps its rings and the urn can be rebuilt" (mo
     expect Set.of(bench.stack + bench.board).size == bench.stack.size + bench.board.size
 
     for id, ring in bench.rings { expect ring == pile[id] or ring == pile[id].flipped() }
-    expect Bench.rebuilt(pile, bench.urn()).urn() == bench.urn()
+    var again = Bench.rebuilt(pile, bench.urn())
+    again.lay_piece(bench.piece())
+    expect again.urn() == bench.urn() and again.piece() == bench.piece()
   }
 }

@@ -1,5 +1,5 @@
-// The urns that are kept between visits. They're saved as their rings, and are stacked again by the
-// rules when they're read, so nothing here has to be trusted.
+// The urns and pieces that are kept between visits. They're saved as their rings, and are stacked
+// again by the rules when they're read, so nothing here has to be trusted.
 import json { Json }
 import ./attempt { Attempt }
 import ./bench { Bench }
@@ -17,15 +17,17 @@ pub type Progress {
   pub readonly on_wheel: SavedUrn? = none,                // For the puzzle that was played last.
   pub readonly set_aside: Map<Text, List<Ring>> = Map(),  // For the others, by their codes.
   pub readonly wins: List<SavedUrn> = [],
+  pub readonly pieces: Map<Text, List<Ring>> = Map(),  // For those of either kind that have one.
 }
   claim every method { keeps_the_other_urns(old self, self) }
 
-// Playing one puzzle never costs the player an urn that they've begun in another, unless that's a
-// fresh pile and fifty urns have been set aside.
+// Playing one puzzle never costs the player an urn or a piece that they've begun in another, unless
+// that's a fresh pile and fifty urns have been set aside.
 spec fn keeps_the_other_urns(was: Progress, now: Progress) -> Bool {
   every code: Text {
-    if was.urn_left_in(code) is some(rings) and not rings.is_empty() {
-      now.urn_left_in(code) == some(rings)
+    if was.urn_left_in(code) is some(rings)
+        and not (rings.is_empty() and was.piece_left_in(code).is_empty()) {
+      now.urn_left_in(code) == some(rings) and now.piece_left_in(code) == was.piece_left_in(code)
         or now.on_wheel is some(played) and played.code == code
         or is_fresh(code) and was.set_aside.size >= 50
     }
@@ -52,17 +54,26 @@ pub fn Progress.urn_left_in(self, code: Str) -> List<Ring>? {
   @set_aside.get(code)
 }
 
+pub fn Progress.piece_left_in(self, code: Str) -> List<Ring> { @pieces.get(code) else [] }
+
 pub fn Progress.keep_on_wheel(edit self, attempt: Attempt) {
   claim @on_wheel == some(urn_of(attempt)) and @wins == old @wins
+  claim @piece_left_in(attempt.chosen.code()) == attempt.bench.piece()
 
   urn = urn_of(attempt)
-  if @on_wheel is some(left) and not left.rings.is_empty() { @set_aside[left.code] = left.rings }
+  if @on_wheel is some(left) and (not left.rings.is_empty() or @pieces.has(left.code)) {
+    @set_aside[left.code] = left.rings
+  }
+
   @set_aside.retain((code, _) => code != urn.code)
+  @pieces.retain((code, _) => code != urn.code)
+  if not attempt.bench.board.is_empty() { @pieces[urn.code] = attempt.bench.piece() }
   @on_wheel = urn
 
   fresh_codes = @set_aside.keys().filter(code => is_fresh(code))
   if fresh_codes.size > most_fresh_set_aside {
     @set_aside.retain((code, _) => code != fresh_codes[0])
+    @pieces.retain((code, _) => code != fresh_codes[0])
   }
 }
 

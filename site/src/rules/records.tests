@@ -56,3 +56,42 @@ test "the urns of the twelve and of the last fifty fresh piles are set aside" {
     expect progress.urn_left_in("{number}") == some(collection.numbered(number).design[..2].list())
   }
 }
+
+fn with_a_bare_wheel(chosen: Choice) -> Attempt {
+  Attempt(chosen, [], [], piece: chosen.puzzle().design[..2])
+}
+
+test "a piece is set aside with its bare wheel, and counts among the fifty" {
+  var progress = Progress()
+  progress.keep_on_wheel(with_a_bare_wheel(:numbered(1)))
+  for seed in 0..=50 {
+    progress.keep_on_wheel(with_a_bare_wheel(:fresh(:small, seed)))
+    progress = json.decode<Progress>(json.encode(progress))
+  }
+
+  progress.keep_on_wheel(begun(:numbered(2)))
+  expect progress.urn_left_in("small-0") is none and progress.pieces.size == 51
+  for chosen in [Choice.numbered(1), Choice.fresh(:small, 1), Choice.fresh(:small, 50)] {
+    expect progress.urn_left_in(chosen.code()) is some([])
+    expect progress.piece_left_in(chosen.code()) == chosen.puzzle().design[..2]
+  }
+}
+
+test "a piece is forgotten once the board is cleared, and isn't kept with a win" {
+  jar = collection.numbered(4)
+  var progress = Progress()
+  attempt = Attempt(:numbered(4), jar.design, [jar.design], piece: jar.pile[..1])
+  progress.keep_on_wheel(attempt)
+  progress.keep_win(attempt)
+  expect progress.piece_left_in("4") == jar.pile[..1] and progress.wins[0].rings == jar.design
+  progress.keep_on_wheel(fired(:numbered(4)))
+  expect progress.pieces.is_empty()
+}
+
+test "what was saved before there was a board still opens, with no piece" {
+  ring = `{"shape":{"bottom":3,"top":4,"belly":0},"cups":6,"line":4}`
+  progress =
+    json.decode<Progress>("\{\"on_wheel\":null,\"set_aside\":\{\"1\":[{ring}]},\"wins\":[]}")
+  expect progress.urn_left_in("1") == some([Ring(3, 4, cups: 6, line: 4)].list())
+  expect progress.piece_left_in("1").is_empty()
+}

@@ -10,6 +10,11 @@ pub spec fn can_be_stacked(pile: [Ring], urn: [Ring]) -> Bool {
   any goal: Bench { goal.pile == pile and goal.urn() == urn }
 }
 
+// Whether a player could have this urn on the wheel, and this piece on the board beside it.
+pub spec fn can_be_set_out(pile: [Ring], urn: [Ring], piece: [Ring]) -> Bool {
+  any goal: Bench { goal.pile == pile and goal.urn() == urn and goal.piece() == piece }
+}
+
 // Whether `goal` is a win that a player could stack from this pile, with `foot` as its lowest
 // rings.
 pub spec fn is_win_from(goal: Bench, pile: [Ring], foot: [Ring], jugs: [Cups]) -> Bool {
