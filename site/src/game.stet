@@ -59,8 +59,12 @@ task follow_address {
 fn open(asked: Choice) {
   stop_pouring()
   wins = progress.wins(asked)
-  left = progress.urn_left_in(asked) else (wins.last() else [])
-  @current = Attempt(asked, left, wins, piece: progress.piece_left_in(asked))
+  @current = Attempt(
+    asked,
+    progress.urn_left_in(asked) else (wins.last() else []),
+    wins,
+    piece: progress.piece_left_in(asked),
+  )
   @next_seed = Random.below(100_000)
   @history.clear()
   @notice = none
@@ -125,13 +129,7 @@ pub fn take_hint() {
   hint = solver.hint(@bench, @puzzle.jugs)
   explanation = words.hint(hint, @urn.size)
   var next = @bench
-  match hint {
-    :pour => {}
-    :add(ring) => _ = next.add_like(ring)
-    :flip(at) => _ = next.flip(next.stack[at])
-    :cut_down_to(count) => next.cut_down_to(count)
-  }
-
+  if not solver.follow(hint, edit next) { panic("a hint's move was refused") }
   move_to(next)
   @notice = explanation
 }

@@ -79,5 +79,7 @@ pub fn hint(given: Hint, stacked: Int) -> Text {
     :add(_) => "So far, so good. Here's a ring that can come next."
     :flip(_) => "One ring was upside down, so it's been flipped."
     :cut_down_to(count) => "That urn couldn't meet every line, so {(stacked - count).with_noun("ring", "rings")} had to come off."
+    :put_on(_) => "Your piece goes here."
+    :take_apart => "That piece couldn't be used whole, so it's been taken apart."
   }
 }

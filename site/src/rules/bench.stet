@@ -200,6 +200,26 @@ pub fn Bench.put_on(edit self) -> Bool {
   true
 }
 
+// Puts the piece on as `form` has it, which may take a turn and some flips first.
+pub fn Bench.put_on_as(edit self, form: [Ring]) -> Bool {
+  require form.size == @board.size
+
+  for is_turned in [false, true] {
+    var next = self
+    if is_turned { next.turn_over() }
+    for at, id in copy next.board {
+      if next.rings[id] != form[at] { _ = next.flip(id) }
+    }
+
+    if next.piece() == form and next.put_on() {
+      self = next
+      return true
+    }
+  }
+
+  false
+}
+
 // Puts the piece's lowest `count` rings back on the shelf.
 pub fn Bench.return_lowest(edit self, count: Size) {
   require count <= @board.size

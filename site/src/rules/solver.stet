@@ -1,5 +1,6 @@
 // Finds the urns that win, to count them and to give hints.
 import ./bench { Bench }
+import ./piece
 import ./pouring
 import ./ring { Cups, Ring }
 import ./ways {
@@ -10,6 +11,7 @@ import ./ways {
 // Every winning urn that begins with what's stacked. Each ends at the ring with the last line,
 // since plain rings over that make no difference.
 pub fn winning_urns(bench: Bench, jugs: [Cups]) -> List<List<Ring>> {
+  require bench.board.is_empty()
   claim every urn in result { pouring.wins(urn, jugs) }
 
   // A player could stack each of them.
@@ -98,11 +100,70 @@ fn next_rings(bench: Bench) -> Set<Ring> {
   rings
 }
 
-// `at` is a place in the urn, counted from its foot.
-pub type Hint = pour | add(Ring) | flip(at: Size) | cut_down_to(Size)
+// `at` is a place in the urn, counted from its foot, and `form` is the piece as it's to go on.
+pub type Hint =
+  | pour
+  | add(Ring)
+  | flip(at: Size)
+  | cut_down_to(Size)
+  | put_on(form: List<Ring>)
+  | take_apart
 
-// One step toward a win, which keeps as much of the player's urn as it can.
+// One step toward a win, which keeps as much of the player's urn and piece as it can.
 pub fn hint(bench: Bench, jugs: [Cups]) -> Hint {
+  var cleared = bench
+  cleared.clear_board()
+  given = hint_for_the_urn(cleared, jugs)
+  if bench.board.is_empty() or given is not :add(_) { return given }
+
+  if form_to_follow(bench.urn(), bench, jugs) is some(form) { return :put_on(form) }
+  for win in winning_urns(cleared, jugs) {
+    if can_keep_the_piece(win, bench, jugs) { return :add(win[bench.stack.size]) }
+  }
+
+  :take_apart
+}
+
+// The first form of the piece that can go on top of `foot`, and then win. It may reach over the
+// last line, so it isn't enough to look for it in the winning urns.
+fn form_to_follow(foot: [Ring], bench: Bench, jugs: [Cups]) -> List<Ring>? {
+  for form in piece.forms(bench.piece()) {
+    taller = Bench.rebuilt(bench.pile, foot + form)
+    if taller.urn() == foot + form and not winning_urns(taller, jugs).is_empty() { return form }
+  }
+
+  none
+}
+
+// Whether this win can do without the piece, or can take it whole after its next ring or a later
+// one.
+fn can_keep_the_piece(win: [Ring], bench: Bench, jugs: [Cups]) -> Bool {
+  var beside = Bench.rebuilt(bench.pile, win)
+  beside.lay_piece(bench.piece())
+  if beside.piece() == bench.piece() { return true }
+  for at in bench.stack.size + 1..win.size {
+    if form_to_follow(win[..at], bench, jugs) is not none { return true }
+  }
+
+  false
+}
+
+// Makes the hint's move. Returns false if it can't be made on this bench.
+pub fn follow(given: Hint, edit bench: Bench) -> Bool {
+  match given {
+    :pour => {}
+    :add(ring) => return bench.add_like(ring)
+    :flip(at) => return bench.flip(bench.stack[at])
+    :cut_down_to(count) => bench.cut_down_to(count)
+    :put_on(form) => return bench.put_on_as(form)
+    :take_apart => bench.clear_board()
+  }
+
+  true
+}
+
+fn hint_for_the_urn(bench: Bench, jugs: [Cups]) -> Hint {
+  require bench.board.is_empty()
   claim (result == :pour) == pouring.wins(bench.urn(), jugs)
 
   // The urn that a hint leaves can still win, unless it has all come off.
@@ -112,6 +173,7 @@ pub fn hint(bench: Bench, jugs: [Cups]) -> Hint {
     :flip(at) => ways.is_safe_flip(bench, at, jugs)
     :cut_down_to(count) => count == 0
       or count < bench.stack.size and can_win_by_flips(bench.pile, bench.urn()[..count], jugs)
+    :put_on(_) | :take_apart => false
   }
 
   // It flips only a ring that every win from this urn needs flipped, so no later hint flips it
@@ -157,6 +219,7 @@ pub fn hint(bench: Bench, jugs: [Cups]) -> Hint {
 
 // For an urn that can't win as it stands, this is the lowest ring to flip, if flips can save it.
 fn next_flip(bench: Bench, jugs: [Cups]) -> Size? {
+  require bench.board.is_empty()
   claim if result is some(at) {
     ways.is_safe_flip(bench, at, jugs) and can_win_by_flips(bench.pile, bench.urn(), jugs)
   }

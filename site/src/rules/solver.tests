@@ -1,4 +1,5 @@
 import random
+import ./choice { Choice }
 import ./collection { urn_count }
 import ./potter { PileSize, Seed }
 import ./puzzle { Pattern, Puzzle }
@@ -127,15 +128,15 @@ test "several urns can be made in more than one way" {
 // Whether the hints end in a win, with no ring of the urn flipped twice.
 fn follow_hints(puzzle: Puzzle, edit bench: Bench) -> Bool {
   var flipped = Set<Int>()
-  for _ in 0..=puzzle.pile.size + 1 {
-    match hint(bench, puzzle.jugs) {
-      :pour => return wins_by_the_cup(bench.urn(), puzzle.jugs)
-      :add(ring) => if not bench.add_like(ring) { return false }
-      :flip(at) => {
-        if flipped.has(at) or not bench.flip(bench.stack[at]) { return false }
-        flipped.add(at)
-      }
-      :cut_down_to(count) => bench.cut_down_to(count)
+
+  // Taking a piece apart is one hint more.
+  for _ in 0..=puzzle.pile.size + 1 + Int(not bench.board.is_empty()) {
+    given = hint(bench, puzzle.jugs)
+    if given == :pour { return wins_by_the_cup(bench.urn(), puzzle.jugs) }
+    if not follow(given, edit bench) { return false }
+    if given is :flip(at) {
+      if flipped.has(at) { return false }
+      flipped.add(at)
     }
   }
 
@@ -266,4 +267,139 @@ test "a plain ring on top isn't another way to win" {
   design = collection.numbered(1).design
   expect count_ways([design, design + [Ring(5, 5, cups: 9)]]) == 1
   expect count_ways([design, [Ring(3, 3, cups: 5, line: 4)]]) == 2
+}
+
+// The benches that Turn over and the piece's flip buttons can make of this one, and then put on.
+fn ways_to_put_on(bench: Bench) -> List<Bench> {
+  var turned = bench
+  turned.turn_over()
+  var tries: List<Bench> = [bench, turned]
+  for id in bench.board {
+    for earlier in copy tries {
+      var flipped = earlier
+      if flipped.flip(id) and not tries.has(flipped) { tries.push(flipped) }
+    }
+  }
+
+  tries.filter_map(tried => {
+    var taller = tried
+    if taller.put_on() { some(taller) } else { none }
+  })
+}
+
+// Whether a player can win by adding shelf rings, and perhaps putting the piece on. This goes by
+// the rings' ids, so it can tell twins apart.
+fn can_win_with_it_whole(bench: Bench, jugs: [Cups], wins: Set<List<Ring>>) -> Bool {
+  urn = bench.urn()
+  if wins_by_the_cup(urn, jugs) { return true }
+  if not wins.any(win => win.starts_with(urn)) { return false }
+  var moves = ways_to_put_on(bench)
+  for id in 0..bench.rings.size {
+    if not bench.is_on_shelf(id) { continue }
+    for is_flipped in [false, true] {
+      var taller = bench
+      if is_flipped { _ = taller.flip(id) }
+      if taller.add(id) { moves.push(taller) }
+    }
+  }
+
+  moves.any(next => can_win_with_it_whole(next, jugs, wins))
+}
+
+// Checks the hint for a bench with a piece against its three rules, and then makes its move.
+fn expect_the_right_hint_with_a_piece(bench: Bench, jugs: [Cups], wins: Set<List<Ring>>) {
+  var cleared = bench, after = bench
+  cleared.clear_board()
+  (given, usual) = (hint(bench, jugs), hint(cleared, jugs))
+  expect follow(given, edit after)
+  good = ways_to_put_on(bench).filter(next => can_win_with_it_whole(next, jugs, wins))
+  if usual is not :add(_) {
+    expect given == usual and after.board == bench.board and after.piece() == bench.piece()
+  } else if not good.is_empty() {
+    expect given is :put_on(_) and good.has(after)
+
+    // If pressing Put on can win, the hint does just that.
+    var pressed = bench
+    if pressed.put_on() and good.has(pressed) { expect after == pressed }
+  } else if can_win_with_it_whole(bench, jugs, wins) {
+    expect given is :add(_) and after.board == bench.board and after.piece() == bench.piece()
+    expect can_win_with_it_whole(after, jugs, wins)
+  } else {
+    expect given == :take_apart and after == cleared
+  }
+}
+
+// Tries the piece, and every longer one that can be made of it.
+fn expect_right_hints_for_pieces(bench: Bench, jugs: [Cups], wins: Set<List<Ring>>) {
+  if not bench.board.is_empty() { expect_the_right_hint_with_a_piece(bench, jugs, wins) }
+  for id, lying in bench.rings {
+    if not bench.is_on_shelf(id) { continue }
+    for ring in Set.of([lying, lying.flipped()]) {
+      var longer = bench
+      if ring != lying { _ = longer.flip(id) }
+      if longer.lift(id) and longer.rings[id] == ring {
+        expect_right_hints_for_pieces(longer, jugs, wins)
+      }
+    }
+  }
+}
+
+test "a hint is the one that trying every move gives, for every piece beside each foot of a win" {
+  set_time_limit(120s)
+  puzzle = each(collection.numbered(each(1..=7)), crowded_puzzle(each(0..6)))
+  wins = every_win(puzzle)
+  for height in 0..=puzzle.design.size {
+    bench = Bench.rebuilt(puzzle.pile, puzzle.design[..height])
+    expect_right_hints_for_pieces(bench, puzzle.jugs, wins)
+  }
+}
+
+type Move = add(u8) | flip(u8) | lift(u8) | turn_over | cut_down_to(u8)
+
+// Begins by lifting a stretch of the potter's urn, since few pieces that are picked blindly are any
+// good.
+fn with_a_piece(puzzle: Puzzle, places: [u8; 3], moves: [Move]) -> Bench {
+  [kept, from, to] = places.map(at => Int(at) % puzzle.design.size).sorted() else panic("three")
+  var bench = Bench.rebuilt(puzzle.pile, puzzle.design[..=to])
+  _ = bench.lift(bench.stack[from])
+  bench.cut_down_to(kept)
+  for move in moves {
+    match move {
+      :add(pick) => _ = bench.add(Int(pick) % puzzle.pile.size)
+      :flip(pick) => _ = bench.flip(Int(pick) % puzzle.pile.size)
+      :lift(pick) => _ = bench.lift(Int(pick) % puzzle.pile.size)
+      :turn_over => bench.turn_over()
+      :cut_down_to(count) => bench.cut_down_to(Int(count) % puzzle.pile.size)
+    }
+  }
+
+  bench
+}
+
+test "with any piece, each hint is the one that trying every move gives, and they end in a win" (
+  chosen: Choice,
+  is_crowded: Bool,
+  seed: Seed,
+  places: [u8; 3],
+  moves: List<Move>,
+) {
+  set_time_limit(120s)
+  puzzle = if is_crowded { crowded_puzzle(seed) } else { chosen.puzzle() }
+  var wins = Set<List<Ring>>()
+  try_until_a_miss([], puzzle.pile, puzzle.jugs, edit wins)
+
+  var bench = with_a_piece(puzzle, places, moves), followed = copy bench
+  expect follow_hints(puzzle, edit followed)
+  while not bench.board.is_empty() and not wins_by_the_cup(bench.urn(), puzzle.jugs) {
+    expect_the_right_hint_with_a_piece(bench, puzzle.jugs, wins)
+    _ = follow(hint(bench, puzzle.jugs), edit bench)
+  }
+}
+
+test "a piece goes on whole, though its top ring is a spare that's over the last line" {
+  gourd = collection.numbered(5)
+  rest = [gourd.design[4], Ring(3, 4, cups: 4)]
+  var bench = Bench.rebuilt(gourd.pile, gourd.design[..4])
+  bench.lay_piece(rest)
+  expect hint(bench, gourd.jugs) == :put_on(rest)
 }

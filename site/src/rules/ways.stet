@@ -3,6 +3,7 @@
 // ring's line shows whether it has to be flipped.
 import ./bench { Bench }
 import ./every_line
+import ./piece { is_form_of }
 import ./pouring { has_line_at, wins }
 import ./ring { Cups, Ring }
 
@@ -12,7 +13,9 @@ pub spec fn can_be_stacked(pile: [Ring], urn: [Ring]) -> Bool {
 
 // Whether a player could have this urn on the wheel, and this piece on the board beside it.
 pub spec fn can_be_set_out(pile: [Ring], urn: [Ring], piece: [Ring]) -> Bool {
-  any goal: Bench { goal.pile == pile and goal.urn() == urn and goal.piece() == piece }
+  any goal: Bench {
+    goal.pile == pile and goal.urn() == urn and goal.piece() == piece
+  }
 }
 
 // Whether `goal` is a win that a player could stack from this pile, with `foot` as its lowest
@@ -54,6 +57,20 @@ pub spec fn is_safe_flip(bench: Bench, at: Int, jugs: [Cups]) -> Bool {
   0 <= at < bench.stack.size
     and bench.can_flip(bench.stack[at])
     and can_win_by_flips(bench.pile, bench.urn().with_item_at(at, bench.urn()[at].flipped()), jugs)
+}
+
+// Whether the urn has these rings still joined, with the lowest at place `at`.
+pub spec fn has_piece_at(urn: [Ring], rings: [Ring], at: Int) -> Bool {
+  0 <= at <= urn.size - rings.size and is_form_of(urn[at..at + rings.size], rings)
+}
+
+// Whether a win from the bench's urn needs none of the piece's rings, or has them all still joined.
+pub spec fn keeps_the_piece(goal: Bench, bench: Bench, jugs: [Cups]) -> Bool {
+  is_win_from(goal, bench.pile, bench.urn(), jugs)
+    and (can_be_set_out(bench.pile, goal.urn(), bench.piece())
+      or any at in bench.stack.size..goal.stack.size {
+        has_piece_at(goal.urn(), bench.piece(), at)
+      })
 }
 
 pub spec fn first_differs_at(urn: [Ring], other: [Ring], at: Int) -> Bool {
