@@ -40,7 +40,7 @@ svg text { text-anchor: middle; dominant-baseline: central; user-select: none }
 .workshop {
   display: grid;
   grid-template-rows: auto 1fr;
-  max-width: 84rem;
+  max-width: 96rem;
   min-height: 100dvh;
   margin: 0 auto;
   padding: 0 1.75rem 1.25rem;
@@ -51,13 +51,13 @@ svg text { text-anchor: middle; dominant-baseline: central; user-select: none }
 .tally { color: var(--faint-ink) }
 h1 { margin: 0 auto 0 0; font-size: 1.55rem }
 
-main { display: grid; grid-template-columns: minmax(0, 5fr) minmax(0, 6fr); gap: 2.25rem }
+main { display: grid; grid-template-columns: minmax(0, 7fr) minmax(25rem, 6fr); gap: 2.25rem }
 
 .niche {
   position: sticky;
   top: 1rem;
   display: grid;
-  grid-template-rows: minmax(0, 1fr) auto;
+  grid-template: minmax(0, 1fr) auto / minmax(0, 1fr) max(7.25rem, 31%);
   height: clamp(16rem, 100dvh - 5.5rem, 56rem);
   overflow: hidden;
   border-radius: 50% 50% 1rem 1rem / 26% 26% 1rem 1rem;
@@ -68,6 +68,7 @@ main { display: grid; grid-template-columns: minmax(0, 5fr) minmax(0, 6fr); gap:
 
 .niche footer {
   z-index: 1;
+  grid-column: 1 / -1;
   display: flex;
   align-items: center;
   gap: 1rem;
@@ -91,8 +92,9 @@ h2 { margin: 0; font-family: var(--font-heading); font-size: 1.8rem }
   .workshop { padding: 0 0.7rem 1rem }
   .masthead { padding: 0.4rem 0 0.7rem }
   h1, h2 { font-size: 1.2rem }
-  main { gap: 1.2rem }
+  main { grid-template-columns: minmax(0, 5fr) minmax(0, 6fr); gap: 1.2rem }
 
+  .niche { border-radius: 3.5rem 1.2rem 0.8rem 0.8rem }
   .niche footer { gap: 0.5rem; min-height: 2.8rem; padding: 0.2rem 0.6rem }
   .message { font-size: 0.85rem }
 
@@ -106,7 +108,7 @@ h2 { margin: 0; font-family: var(--font-heading); font-size: 1.8rem }
 @media (width < 52rem) and (orientation: portrait) {
   html { scroll-padding-top: 44dvh }
   main { display: flex; flex-direction: column; gap: 0.6rem }
-  .niche { top: 0; z-index: 2; height: 42dvh; border-radius: 3.5rem 3.5rem 0.8rem 0.8rem }
+  .niche { top: 0; z-index: 2; height: 42dvh }
 }
 
 @media (prefers-reduced-motion: reduce) {

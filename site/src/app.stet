@@ -8,6 +8,7 @@ import ./pictures/cutaway { Glazes }
 import ./pour
 import ./progress
 import ./sound
+import ./views/board { Board }
 import ./views/carried_ring { CarriedRing }
 import ./views/help { Rules }
 import ./views/jug_row { JugRow }
@@ -43,6 +44,7 @@ view Page() {
 view Niche() {
   <section class="niche" aria-label="The wheel">
     <Stage/>
+    <Board/>
     <footer>
       <p class="message" role="status">{game.message}</p>
       if pour.phase == :won {
@@ -85,8 +87,8 @@ view Tools() {
     <button
       class="ghost"
       aria-label="Start over"
-      disabled={game.urn.is_empty()}
-      on.click={game.cut_down_to(0)}
+      disabled={game.urn.is_empty() and game.piece.is_empty()}
+      on.click={game.start_over()}
     >
       <Icon name={icons.rotate_ccw}/><span class="wide-only">"Start over"</span>
     </button>

@@ -2,12 +2,15 @@
 import widgets/shortcuts { Command }
 import ./game
 
-pub type Action = pour | flip_top | take_off_top | undo | hint
+pub type Action = pour | flip_top | take_off_top | lift_top | put_on | turn_over | undo | hint
 
 pub const all: List<Command<Action>> = [
   Command { id: :pour, label: "Pour the jugs", keys: "p" },
   Command { id: :flip_top, label: "Flip the top ring", keys: "f" },
   Command { id: :take_off_top, label: "Take off the top ring", keys: "backspace" },
+  Command { id: :lift_top, label: "Lift the top ring to the board", keys: "l" },
+  Command { id: :put_on, label: "Put the piece on the urn", keys: "o" },
+  Command { id: :turn_over, label: "Turn the piece over", keys: "t" },
   Command { id: :undo, label: "Undo", keys: "mod+z" },
   Command { id: :hint, label: "Take a hint", keys: "h" },
 ]
@@ -17,6 +20,9 @@ pub fn run(command: Action) {
     :pour => game.pour_jugs()
     :flip_top => game.flip(game.bench.stack.last() else return)
     :take_off_top => game.take_off(game.bench.stack.last() else return)
+    :lift_top => game.lift(game.bench.stack.last() else return)
+    :put_on => game.put_on()
+    :turn_over => game.turn_over()
     :undo => game.undo_move()
     :hint => game.take_hint()
   }

@@ -19,6 +19,7 @@ pub live chosen = @current.chosen
 pub live puzzle = @current.puzzle
 pub live bench = @current.bench
 pub live urn = @bench.urn()
+pub live piece = @bench.piece()
 
 // The seed of the next fresh pile. It's drawn ahead of time, so that a plain link can lead there.
 pub var next_seed: Seed = 0
@@ -80,7 +81,12 @@ fn show(take next: Bench) {
 
 fn move_to(take next: Bench) {
   if next != @bench { @history.record(@bench) }
-  if next.urn() != @urn and next.urn().last() is some(top) { sound.clink(top) }
+  if next.urn() != @urn and next.urn().last() is some(top) {
+    sound.clink(top)
+  } else if next.piece() != @piece and next.piece().first() is some(lowest) {
+    sound.clink(lowest)
+  }
+
   show(next)
 }
 
@@ -108,11 +114,51 @@ pub fn flip(id: RingId) {
 }
 
 // The rings over it come off too.
-pub fn take_off(id: RingId) { cut_down_to(@bench.stack.find(id) else return) }
-
-pub fn cut_down_to(count: Size) {
+pub fn take_off(id: RingId) {
   var next = @bench
-  next.cut_down_to(count)
+  next.cut_down_to(@bench.stack.find(id) else return)
+  move_to(next)
+}
+
+pub fn lift(id: RingId) {
+  var next = @bench
+  if next.lift(id) {
+    move_to(next)
+  } else if @bench.board.has(id) {
+    refuse("That ring is on the board already.")
+  } else if @bench.underside() is some(rim) {
+    refuse(words.cannot_lift(@bench.lifted_with(id).size, rim))
+  }
+}
+
+pub fn put_on() {
+  if @piece.is_empty() { return }
+  var next = @bench
+  if next.put_on() {
+    move_to(next)
+  } else if @bench.mouth() is some(mouth) {
+    refuse("The piece won't join the urn. It has no rim of {mouth} at either end.")
+  }
+}
+
+pub fn turn_over() {
+  if @piece.is_empty() { return }
+  var next = @bench
+  next.turn_over()
+  move_to(next)
+}
+
+// The rings under it in the piece go back too.
+pub fn return_to_shelf(id: RingId) {
+  var next = @bench
+  next.return_lowest((@bench.board.find(id) else return) + 1)
+  move_to(next)
+}
+
+pub fn start_over() {
+  var next = @bench
+  next.cut_down_to(0)
+  next.clear_board()
   move_to(next)
 }
 

@@ -1,12 +1,10 @@
-import test_tabs { BrowserTab, css, open_tab }
-import ./playing { message, pour_all, stack }
+import test_tabs { css, open_tab }
+import ./playing { figures, lift_each, lines, message, piece_is, pour_all, stack }
 
 with test_tabs
 
 const was_flipped = "One ring was upside down, so it's been flipped."
 const one_came_off = "That urn couldn't meet every line, so 1 ring had to come off."
-
-fn lines(tab: BrowserTab) -> List<Text> { tab.texts(css(".line-tag:not(.preview *)")) }
 
 test "a hint flips the one ring that's upside down, and Undo takes that back" {
   set_time_limit(120s)
@@ -71,4 +69,46 @@ test "a hint takes off a lone ring that's no good either way up" {
   stack(tab, [3])
   tab.click("Hint")
   expect message(tab) == one_came_off and tab.count(css(".stacked-ring")) == 0
+}
+
+test "hints build up to the piece, and then put it on as the win has it" {
+  tab = open_tab("/?urn=12")
+  for ring in [1, 3] { tab.click("Flip ring {ring}") }
+  lift_each(tab, [3, 1, 2])
+  for ring in [6, 11, 9] {
+    tab.click("Hint")
+    expect tab.is_visible("Take off ring {ring}")
+    expect piece_is(tab, "rings 2, 1 and 3") and figures(tab) == ["4", "11", "14", "7"]
+  }
+
+  expect message(tab) == "So far, so good. Here's a ring that can come next."
+  tab.click("Hint")
+  expect message(tab) == "Your piece goes here." and lines(tab) == ["15", "24", "36", "49"]
+  expect figures(tab).is_empty()
+  tab.click("Undo")
+  expect figures(tab) == ["4", "11", "14", "7"] and lines(tab) == ["15"]
+}
+
+test "a hint mends the urn first, and only then takes apart a piece that no win keeps" {
+  tab = open_tab("/?urn=12")
+  lift_each(tab, [9, 5])
+  stack(tab, [7])
+  tab.click("Hint")
+  expect message(tab) == one_came_off and piece_is(tab, "rings 5 and 9")
+  tab.click("Hint")
+  expect message(tab) == "That piece couldn't be used whole, so it's been taken apart."
+  expect tab.count(css(".stacked-ring, .piece-ring")) == 0
+  tab.click("Hint")
+  expect message(tab) == "This ring makes a good start." and tab.is_visible("Take off ring 6")
+}
+
+test "hints leave a piece that the win doesn't need" {
+  tab = open_tab("/?urn=12")
+  lift_each(tab, [4, 7])
+  expect figures(tab) == ["12"]
+  for _ in 0..9 { tab.press("h") }
+  expect lines(tab) == ["15", "24", "36", "49", "57", "64"]
+  tab.press("h")
+  expect message(tab) == "This urn is right as it stands. Pour!"
+  expect piece_is(tab, "rings 7 and 4") and figures(tab) == ["12"]
 }

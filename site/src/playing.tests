@@ -3,13 +3,19 @@ import json
 import test_tabs { BrowserTab, becomes_true, css, open_tab }
 import ./rules/ring { Ring }
 
-// Opens a puzzle with this urn left on the wheel, and perhaps saved as a win too. The sound is off,
-// so that the test can stay in the simulated browser, which is quicker.
-pub fn open_with(code: Str, urn: List<Ring>, has_won: Bool = false) -> BrowserTab {
+// Opens a puzzle with this urn and piece left in it, and the urn perhaps saved as a win too. The
+// sound is off, so that the test can stay in the simulated browser, which is quicker.
+pub fn open_with(
+  code: Str,
+  urn: List<Ring>,
+  has_won: Bool = false,
+  piece: List<Ring> = [],
+) -> BrowserTab {
   tab = open_tab("/")
   saved = "\{\"code\":\"{code}\",\"rings\":{json.encode(urn)}}"
   wins = if has_won { "[{saved}]" } else { "[]" }
-  tab.store(:local, "measuring-urn", "\{\"on_wheel\":{saved},\"wins\":{wins}}")
+  pieces = if piece.is_empty() { "" } else { ",\"pieces\":\{\"{code}\":{json.encode(piece)}}" }
+  tab.store(:local, "measuring-urn", "\{\"on_wheel\":{saved},\"wins\":{wins}{pieces}}")
   tab.store(:local, "measuring-urn.muted", "true")
   tab.visit("/?urn={code}")
   tab
@@ -17,6 +23,10 @@ pub fn open_with(code: Str, urn: List<Ring>, has_won: Bool = false) -> BrowserTa
 
 pub fn stack(tab: BrowserTab, rings: [Int]) {
   for ring in rings { tab.click("Stack ring {ring}") }
+}
+
+pub fn lift_each(tab: BrowserTab, rings: [Int]) {
+  for ring in rings { tab.click("Lift ring {ring}") }
 }
 
 // Pours, and waits until the last jug has been put down.
@@ -28,3 +38,14 @@ pub fn pour_all(tab: BrowserTab) {
 }
 
 pub fn message(tab: BrowserTab) -> Text { tab.texts(css(".message")).join("") }
+
+pub fn lines(tab: BrowserTab) -> List<Text> { tab.texts(css(".line-tag:not(.preview *)")) }
+
+// The piece's figures, from the bottom up.
+pub fn figures(tab: BrowserTab) -> List<Text> { tab.texts(css(".gauge text")) }
+
+// `rings` is as a screen reader has it, such as "rings 2, 1 and 3".
+pub fn piece_is(tab: BrowserTab, rings: Str) -> Bool {
+  said = tab.texts(css(".board [aria-live]")).join("")
+  said.starts_with("The piece is {rings}.") or said.starts_with("The piece is {rings}, from")
+}

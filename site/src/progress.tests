@@ -1,6 +1,6 @@
 import json
 import test_tabs { css, open_tab, wait }
-import ./playing { message, open_with, pour_all, stack }
+import ./playing { figures, lift_each, lines, message, open_with, piece_is, pour_all, stack }
 import ./rules/collection
 import ./rules/records { SavedUrn }
 
@@ -139,6 +139,31 @@ test "a finished puzzle opens as it was left, and with its win if the wheel was 
   tab.click("Start over")
   for address in ["/?urn=2", "/?urn=1"] { tab.visit(address) }
   expect tab.count(css(".fired .band")) == 2
+}
+
+test "a piece is saved with its puzzle's bare wheel, though that puzzle has been won" {
+  tab = open_tab("/?urn=1")
+  stack(tab, [1, 3, 2])
+  pour_all(tab)
+  lift_each(tab, [1])
+  tab.visit("/?urn=2")
+  expect tab.count(css(".piece-ring")) == 0
+  tab.visit("/?urn=1")
+  tab.reload()
+  expect tab.count(css(".stacked-ring, .fired")) == 0 and tab.texts(css(".tally")) == ["1/12"]
+  expect piece_is(tab, "rings 1, 3 and 2") and figures(tab) == ["4", "10", "5"]
+  tab.click("Put on")
+  expect lines(tab) == ["4", "14"] and tab.count(css(".fired, .band")) == 0
+}
+
+test "two tabs that are played by turns each keep their own puzzle's piece" {
+  (first, second) = (open_tab("/?urn=1"), open_tab("/?urn=3"))
+  lift_each(first, [2])
+  lift_each(second, [3])
+  lift_each(first, [3])
+  stack(second, [2])
+  for tab in [first, second] { tab.reload() }
+  expect piece_is(first, "rings 3 and 2") and piece_is(second, "ring 3") and lines(second) == ["3"]
 }
 
 test "a win leads to the next urn, and is still turning when the player comes back" {

@@ -1,6 +1,7 @@
 // The sentences that tell the player how things stand.
 import ./pictures/liquids
 import ./rules/bench { Bench }
+import ./rules/piece
 import ./rules/pouring
 import ./rules/ring { Cups, Ring }
 import ./rules/solver { Hint }
@@ -29,7 +30,33 @@ pub fn describe_urn(rings: [Ring]) -> Text {
   "An urn of {rings.size.with_noun("ring", "rings")}, with {lines}"
 }
 
+// What the board shows, for someone who can't see it.
+pub fn describe_piece(bench: Bench) -> Text {
+  rings = bench.piece()
+  (some(lowest), some(highest)) = (rings.first(), rings.last()) else return "The board is empty."
+  numbers = in_a_list(bench.board.map(id => id + 1))
+  which = if rings.size == 1 { "ring {numbers}" } else { "rings {numbers}, from the bottom up" }
+  holds = match piece.figures(rings) {
+    [whole] => "It holds {cups(whole)}, and has no line."
+    figures => "It's marked off into {in_a_list(figures)} cups."
+  }
+
+  "The piece is {which}. Rim {lowest.shape.bottom} below and {highest.shape.top} above. {holds}"
+}
+
+pub fn cannot_lift(count: Int, rim: Int) -> Text {
+  if count == 1 {
+    return "That ring won't join the piece. It has no rim of {rim}."
+  }
+
+  "Those rings won't join the piece. They have no rim of {rim} at either end."
+}
+
 pub fn while_building(bench: Bench, jugs: [Cups]) -> Text {
+  if bench.stack.is_empty() and not bench.board.is_empty() {
+    return "The wheel is bare. Begin the urn with the piece, or with a ring from the shelf."
+  }
+
   mouth = bench.mouth() else return "Pick a ring from the shelf to begin the urn."
   urn = bench.urn()
   holds = "The urn holds {cups(pouring.capacity(urn))}."
@@ -37,8 +64,10 @@ pub fn while_building(bench: Bench, jugs: [Cups]) -> Text {
     return "{holds} It has a line for each jug, so try a pour."
   }
 
+  needs = "{holds} The next ring needs a rim of {mouth}."
+  if bench.fitted_piece() is not none { return needs }
   for id in 0..bench.rings.size {
-    if bench.fitted(id) is not none { return "{holds} The next ring needs a rim of {mouth}." }
+    if bench.fitted(id) is not none { return needs }
   }
 
   "{holds} No ring on the shelf has a rim of {mouth}."

@@ -200,6 +200,12 @@ pub fn Bench.put_on(edit self) -> Bool {
   true
 }
 
+// The piece as it would go on the urn, if it fits.
+pub fn Bench.fitted_piece(self) -> List<Ring>? {
+  var next = self
+  if next.put_on() { next.urn()[@stack.size..].list() } else { none }
+}
+
 // Puts the piece on as `form` has it, which may take a turn and some flips first.
 pub fn Bench.put_on_as(edit self, form: [Ring]) -> Bool {
   require form.size == @board.size

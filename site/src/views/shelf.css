@@ -11,7 +11,7 @@
   box-shadow: inset 0 6px 18px rgb(0 0 0 / 0.4), 0 0 0 6px var(--molding);
 }
 
-li { position: relative; margin: 0; padding: 0.3rem 0 0.6rem }
+li { position: relative; margin: 0; padding: 0.3rem 0 2rem }
 
 /* The first place in each row draws the plank for all of it, so a short row has a whole plank. */
 li:nth-child(3n + 1)::after {
@@ -25,13 +25,13 @@ li:nth-child(3n + 1)::after {
 }
 
 .ring { display: block; width: 100%; padding: 0; border-radius: 0.7rem; cursor: pointer }
-.ring:focus-visible, .flip:focus-visible { outline: 2px solid var(--gold); outline-offset: -2px }
+.ring:focus-visible, .flip:focus-visible, .lift:focus-visible { outline: 2px solid var(--gold); outline-offset: -2px }
 .ring:hover { background: rgb(255 255 255 / 0.08) }
 /* A long press lifts a ring, so it mustn't select the ring's numbers. */
 .ring { user-select: none; -webkit-touch-callout: none }
 .ring svg { display: block; width: 100%; height: auto; overflow: visible; transition: opacity 0.2s, filter 0.2s }
 .misfit .ring svg { opacity: 0.78; filter: saturate(0.6) }
-.stacked .ring svg { opacity: 0.17; filter: grayscale(1) }
+:is(.stacked, .lifted) .ring svg { opacity: 0.17; filter: grayscale(1) }
 
 /* A flipped ring is drawn afresh, and starts out looking as it did before. */
 .flipping { transform-box: fill-box; transform-origin: center; animation: flip 0.3s ease-out }
@@ -42,27 +42,31 @@ li:nth-child(3n + 1)::after {
 .unit { fill: #cbb59c; font-size: 21px }
 .split path { stroke: var(--pale-cobalt); stroke-width: 4; stroke-linecap: round }
 
-.flip {
+.flip, .lift {
   position: absolute;
-  inset: auto auto 0.8rem 0.4rem;
+  bottom: 0.8rem;
   display: flex;
   align-items: center;
   justify-content: center;
   width: 1.9rem;
   height: 1.9rem;
   padding: 0;
-  border-radius: 50%;
+  border-radius: 1rem;
   background: rgb(255 255 255 / 0.14);
   color: var(--cream);
   cursor: pointer;
 }
-.flip.stuck { opacity: 0.25 }
-.flip:hover { background: var(--gold); color: #3a1d0c }
+.flip { left: 0.4rem }
+.lift { right: 0.4rem; width: 2.5rem; font-size: 0.85rem; font-weight: 600 }
+.stuck { opacity: 0.25 }
+.flip:hover, .lift:hover { background: var(--gold); color: #3a1d0c }
 
 @media (width < 52rem) {
-  li { padding: 0.2rem 0 0.9rem }
+  li { padding: 0.2rem 0 2.1rem }
   .cups { font-size: 42px }
   .unit { display: none }
   .ring :global(.rim-stamp > *) { scale: 1.3 }
-  .flip { inset: auto auto 0.25rem 0.1rem; z-index: 1; background: #6d5140 }
+  .flip, .lift { bottom: 0.25rem; z-index: 1; background: #6d5140 }
+  .flip { left: 0.1rem }
+  .lift { right: 0.1rem; width: 1.9rem; font-size: 0.72rem }
 }

@@ -1,4 +1,4 @@
-// The pile of rings. Each has its own place on the shelf, which it keeps while it's in the urn.
+// The pile of rings. Each has its own place on the shelf, which it keeps while it's in use.
 import icons { Icon }
 import ../game
 import ../hand
@@ -16,23 +16,34 @@ pub view Shelf() {
 view Place(id: RingId, ring: Ring) {
   var has_flipped = false
   live is_stacked = game.bench.stack.has(id)
-  live is_misfit = not @is_stacked and game.bench.fitted(id) is none
+  live is_lifted = game.bench.board.has(id)
+  live is_here = game.bench.is_on_shelf(id)
+  live is_misfit = @is_here and game.bench.fitted(id) is none
+  live verb = if @is_stacked { "Take off" } else if @is_lifted { "Return" } else { "Stack" }
 
-  <li class.stacked={@is_stacked} class.misfit={@is_misfit}>
+  <li class.stacked={@is_stacked} class.lifted={@is_lifted} class.misfit={@is_misfit}>
     <button
       class="plain ring"
-      aria-label="{if @is_stacked { "Take off" } else { "Stack" }} ring {id + 1}"
+      aria-label="{@verb} ring {id + 1}"
       aria-description={describe(ring)}
       on.pointerdown={hand.press(id, event)}
       on.pointerenter={if not event.touch { hand.point_at(id) }}
       on.pointerleave={hand.point_at(none)}
-      on.click={if @is_stacked { game.take_off(id) } else { game.add(id) }}
+      on.click={
+        if @is_stacked {
+          game.take_off(id)
+        } else if @is_lifted {
+          game.return_to_shelf(id)
+        } else {
+          game.add(id)
+        }
+      }
     >
       <RingCard
         key={ring}
         is_flipping={@has_flipped}
         ring={ring}
-        wanted_rim={if @is_stacked { none } else { game.bench.mouth() }}
+        wanted_rim={if @is_here { game.bench.mouth() } else { none }}
       />
     </button>
     // Some rings are the same either way up.
@@ -49,6 +60,14 @@ view Place(id: RingId, ring: Ring) {
         <Icon name={icons.arrow_up_down}/>
       </button>
     }
+    <button
+      class="plain lift"
+      class.stuck={@is_lifted}
+      aria-label="Lift ring {id + 1}"
+      on.click={game.lift(id)}
+    >
+      "Lift"
+    </button>
   </li>
 }
 
