@@ -1,4 +1,4 @@
-// The ring that the player is pointing at or dragging. Nothing changes until it's dropped.
+// What the player is pointing at or dragging. Nothing changes until it's dropped.
 import browser
 import page
 import extra/sortable/dragging
@@ -6,9 +6,12 @@ import ./game
 import ./rules/bench { RingId }
 import ./rules/ring { Ring }
 
+pub type Spot = wheel | board | elsewhere
+
 var pointed_at: RingId? = none
+var is_pointing_at_put_on = false
 var carried_id: RingId? = none
-pub var is_over_niche = false
+pub var carried_over = Spot.elsewhere
 
 pub live drag = dragging.drag<RingId>(
   on.lift: lift(value),
@@ -22,21 +25,35 @@ fn in_pile(id: RingId?) -> RingId? {
   if (try id) < game.bench.rings.size { id } else { none }
 }
 
-pub live carried: Ring? = in_pile(@carried_id).map(id => game.bench.rings[id])
+// Any ring of the piece carries all of it.
+live is_carrying_piece = @carried_id is some(id) and game.bench.board.has(id)
 
-// The ring as it would go on the urn, if it fits.
-pub live offered: Ring? = offer()
+pub live carried: List<Ring>? = in_pile(@carried_id).map(id => {
+  if @is_carrying_piece { game.piece } else { [game.bench.rings[id]].list() }
+})
 
-fn offer() -> Ring? {
-  game.bench.fitted(try in_pile(if @carried_id is none { @pointed_at } else { @carried_id }))
+// The ring or the piece as it would go on the urn, if it fits.
+pub live offered: List<Ring>? = offer()
+
+pub live is_offering_piece = @offered is not none and @is_about_piece
+
+live is_about_piece = @is_carrying_piece or @is_pointing_at_put_on and @pointed_at is none
+
+fn offer() -> List<Ring>? {
+  if @is_about_piece { return game.bench.fitted_piece() }
+  id = try in_pile(if @carried_id is none { @pointed_at } else { @carried_id })
+  [try game.bench.fitted(id)].list()
 }
 
 pub fn point_at(id: RingId?) { @pointed_at = id }
+
+pub fn point_at_put_on(is_pointing: Bool) { @is_pointing_at_put_on = is_pointing }
 
 pub fn press(id: RingId, event: PointerEvent) { @drag.begin(id, event.handle) }
 
 fn lift(id: RingId) {
   @carried_id = id
+  @is_pointing_at_put_on = false
 
   // Otherwise, letting go over the same ring would count as a click on it.
   @drag.capture_in(document.element("div.workshop"))
@@ -45,18 +62,33 @@ fn lift(id: RingId) {
 
 fn follow() {
   tip = page.Rect { x: @drag.pointer.x, y: @drag.pointer.y, width: 1.0, height: 1.0 }
-  @is_over_niche = page.rect(".niche") is some(niche) and niche.overlaps(tip)
+
+  // The board is inside the niche.
+  @carried_over = if page.rect(".board") is some(board) and board.overlaps(tip) {
+    :board
+  } else if page.rect(".niche") is some(niche) and niche.overlaps(tip) {
+    :wheel
+  } else {
+    :elsewhere
+  }
 }
 
 fn put_down() {
   id = in_pile(@carried_id.take()) else return
-  if not @is_over_niche { game.take_off(id) } else if not game.bench.stack.has(id) { game.add(id) }
+  is_in_piece = game.bench.board.has(id)
+  match @carried_over {
+    :wheel if is_in_piece => game.put_on()
+    :wheel => if game.bench.is_on_shelf(id) { game.add(id) }
+    :board => if not is_in_piece { game.lift(id) }
+    :elsewhere => game.take_off(id)
+  }
 }
 
 pub fn let_go() {
   @drag.stop()
   @carried_id = none
   @pointed_at = none
+  @is_pointing_at_put_on = false
 }
 
 task let_go_of_the_old_pile {

@@ -1,5 +1,6 @@
 import test_tabs { BrowserTab, css, open_blank_tab, open_tab, wait }
-import ./playing { message, stack }
+import ./playing { lift_each, lines, message, open_with, piece_is, stack }
+import ./rules/collection
 
 with test_tabs
 
@@ -79,4 +80,76 @@ test "a finger can tap a ring, or rest on it and drag" {
   tab.finger_move(css(".niche"), 200.0, 200.0)
   tab.finger_up()
   expect tab.texts(css(".line-tag")) == ["4", "8"] and tab.count(css(".preview")) == 0
+}
+
+test "pointing at Put on previews the piece, turned over if it has to be, and only if it fits" {
+  tab = open_tab("/?urn=3")
+  lift_each(tab, [4, 1])
+  tab.press("t")
+  stack(tab, [3])
+  each(tab.hover("Put on"), {
+    tab.hover("Pour")
+    tab.focus("Put on")
+  })
+
+  // The piece's line is 6 cups from its bottom and 5 from its top, and the urn holds 10.
+  expect tab.texts(css(".preview .line-tag")) == ["15"] and lines(tab) == ["6"]
+  expect tab.attribute("Put on", "aria-description")
+    == "It would make an urn of 3 rings, with lines at 6 and 15 cups."
+
+  tab.click("Take off ring 3")
+  tab.click("Flip ring 2")
+  stack(tab, [2])
+  tab.hover("Put on")
+  expect lines(tab) == ["1"] and tab.count(css(".preview")) == 0
+}
+
+test "the preview of a tall piece is all in sight, and goes when the pointer leaves" {
+  design = collection.numbered(12).design
+  height = each(0, 3)
+  tab = open_with("12", design[..height], piece: design[height..])
+  tab.set_reduced_motion(true)
+  tab.hover("Put on")
+  (stage, preview) = (tab.bounding_box(css(".stage")), tab.bounding_box(css(".preview")))
+  expect stage.y < preview.y and tab.count(css(".brief")) == 0
+  expect tab.texts(css(".line-tag")) == ["15", "24", "36", "49", "57", "64"]
+  tab.hover("Turn over")
+  expect tab.count(css(".preview")) == 0 and tab.count(css(".brief")) == Int(height == 0)
+}
+
+test "rings can be dragged to the board from the shelf or the urn, and the piece to the wheel" {
+  tab = open_tab("/")
+  tab.drag("Stack ring 2", css(".board"))
+  stack(tab, [1, 3])
+  wait(1s)
+  tab.drag(css(".slab + g > .stacked-ring"), css(".board"))
+  expect piece_is(tab, "rings 1, 3 and 2") and tab.count(css(".stacked-ring")) == 0
+
+  // Dropped anywhere else, the piece stays as it was.
+  for place in [".jugs", ".moves"] { tab.drag(css(".piece"), css(place)) }
+  expect piece_is(tab, "rings 1, 3 and 2") and tab.count(css(".carried")) == 0
+
+  each(tab.drag(css(".piece"), css(".stage")), tab.drag("Return ring 3", css(".stage")))
+  expect lines(tab) == ["4", "14"] and tab.count(css(".piece-ring")) == 0
+}
+
+test "on a narrow phone, a finger can lift rings, turn the piece over and drag it to the wheel" {
+  tab = open_blank_tab()
+  tab.add_touch_screen()
+  tab.resize(320, 568)
+  tab.visit("/")
+  tab.tap("Lift ring 2")
+  tab.finger_down("Stack ring 3", 40.0, 25.0)
+  wait(1s)
+  tab.finger_move(css(".board"), 50.0, 50.0)
+  tab.finger_up()
+  tab.tap("Turn over")
+  expect piece_is(tab, "rings 2 and 3")
+
+  tab.finger_down(css(".board"), 50.0, 50.0)
+  wait(1s)
+  tab.finger_move(css(".stage"), 60.0, 60.0)
+  expect tab.count(css(".carried .hollow")) == 2 and tab.texts(css(".preview .line-tag")) == ["5"]
+  tab.finger_up()
+  expect lines(tab) == ["5"] and tab.count(css(".preview, .piece-ring")) == 0
 }

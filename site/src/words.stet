@@ -44,6 +44,11 @@ pub fn describe_piece(bench: Bench) -> Text {
   "The piece is {which}. Rim {lowest.shape.bottom} below and {highest.shape.top} above. {holds}"
 }
 
+// The preview of the piece, for someone who can't see it.
+pub fn if_put_on(bench: Bench) -> Text? {
+  "It would make {describe_urn(bench.urn() + try bench.fitted_piece()).lower_ascii()}."
+}
+
 pub fn cannot_lift(count: Int, rim: Int) -> Text {
   if count == 1 {
     return "That ring won't join the piece. It has no rim of {rim}."

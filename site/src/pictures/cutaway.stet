@@ -36,6 +36,13 @@ pub view Cutaway(ring: Ring) {
   <path class="cut-edge" d={profile.cut_edges(@wall, wall_thickness)}/>
 }
 
+// Joined rings, from the lowest up.
+pub view Cutaways(rings: [Ring]) {
+  for at, ring in rings key at {
+    <g transform="translate(0 {-profile.height(rings[..at])})"><Cutaway ring={ring}/></g>
+  }
+}
+
 // A rim's size, on a round stamp.
 pub view RimStamp(size: Int, x: F64, y: F64, scale: F64 = 1.0, is_lit: Bool = false) {
   <g class="rim-stamp" class.lit={is_lit} transform="translate({x} {y}) scale({scale})">

@@ -10,8 +10,10 @@
   border-radius: 1rem 0 0;
   background: rgb(6 18 22 / 0.4);
 }
+.board.target { background: rgb(244 196 83 / 0.18) }
 
-svg { width: 100%; height: 100% }
+/* A long press picks the piece up, so it mustn't select its figures. */
+svg { width: 100%; height: 100%; user-select: none; -webkit-touch-callout: none }
 .plank { fill: #b98a58 }
 .invitation { fill: #b4c9c6; font-family: var(--font-heading); font-size: 27px }
 
@@ -20,7 +22,7 @@ svg { width: 100%; height: 100% }
 /* The piece is drawn small, so its lines are painted thicker. */
 .piece-ring :global(.paint) { stroke-width: 9 }
 
-.gauge { pointer-events: none }
+.gauge, svg :global(.rim-stamp) { pointer-events: none }
 .gauge path { fill: none; stroke: var(--pale-cobalt); stroke-width: 2 }
 .gauge text { fill: var(--cream); font-size: 25px; font-weight: 700 }
 

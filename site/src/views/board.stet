@@ -1,5 +1,6 @@
 // The board beside the wheel, and the piece that stands on it.
 import ../game
+import ../hand
 import ../pictures/cutaway { Cutaway, RimStamp }
 import ../pictures/gauge
 import ../pictures/profile
@@ -12,10 +13,19 @@ const closest_zoom = 0.5
 live zoom = headroom / max(profile.height(game.piece), headroom / closest_zoom)
 
 pub view Board() {
-  <section class="board" aria-label="The board">
+  <section
+    class="board"
+    aria-label="The board"
+    class.target={hand.carried is not none and hand.carried_over == :board}
+  >
     <p class="sr-only" aria-live="polite">{words.describe_piece(game.bench)}</p>
-    <svg viewBox="-85 -368 225 412" preserveAspectRatio="xMidYMax" aria-hidden="true">
-      <rect class="plank" x="-82" y="3" width="164" height="14" rx="3"/>
+    <svg
+      viewBox="-85 -368 225 412"
+      preserveAspectRatio="xMidYMax"
+      aria-hidden="true"
+      on.pointerdown={hand.press(game.bench.board.first() else return, event)}
+    >
+      <rect class="plank" x="-78" y="3" width="211" height="14" rx="3"/>
       if game.piece.is_empty() {
         <text class="invitation" x="27" y="-110">"Lift rings"</text>
         <text class="invitation" x="27" y="-72">"to the board"</text>
@@ -25,7 +35,16 @@ pub view Board() {
     </svg>
     // These aren't `disabled`, which would lose the keyboard's place once the piece was put on.
     <div class="moves">
-      <button class="plain" aria-disabled={game.piece.is_empty()} on.click={game.put_on()}>
+      <button
+        class="plain"
+        aria-disabled={game.piece.is_empty()}
+        aria-description={words.if_put_on(game.bench)}
+        on.pointerenter={if not event.touch { hand.point_at_put_on(true) }}
+        on.pointerleave={hand.point_at_put_on(false)}
+        on.focus={hand.point_at_put_on(true)}
+        on.blur={hand.point_at_put_on(false)}
+        on.click={game.put_on()}
+      >
         "Put on"
       </button>
       <button class="plain" aria-disabled={game.piece.is_empty()} on.click={game.turn_over()}>

@@ -21,6 +21,8 @@ test "a low ring is swapped while the rings over it wait on the board" {
 
   tab.click("Take off ring 5")
   stack(tab, [11])
+  tab.hover("Put on")
+  expect tab.texts(css(".preview .line-tag")) == ["15", "24", "36", "49", "57"]
   tab.click("Put on")
   expect lines(tab) == ["15", "24", "36", "49", "57"] and figures(tab).is_empty()
   stack(tab, [5, 12])

@@ -2,7 +2,7 @@
 // stage's zoom, so that they can always be read.
 import ../game
 import ../hand
-import ../pictures/cutaway { Cutaway, RimStamp }
+import ../pictures/cutaway { Cutaway, Cutaways, RimStamp }
 import ../pictures/profile
 import ../pour
 import ../rules/ring { Ring }
@@ -28,8 +28,8 @@ pub view OpenUrn(zoom: F64) {
   for at in 0..game.urn.size { <LineTag urn={game.urn} at={at} zoom={zoom}/> }
   if pour.phase is :pouring(jug) {
     <PouringJug key={jug} jug={jug} zoom={zoom}/>
-  } else if hand.offered is some(ring) {
-    <Preview ring={ring} zoom={zoom}/>
+  } else if hand.offered is some(rings) {
+    <Preview rings={rings} zoom={zoom}/>
   } else if game.bench.mouth() is some(size) {
     <MouthStamp size={size} zoom={zoom}/>
   }
@@ -44,11 +44,15 @@ view Floor(ring: Ring) {
   <rect class="slab" x={-@half_width} width={2.0 * @half_width} height="10" rx="2"/>
 }
 
-// Where a ring would go, and where its line would be.
-view Preview(ring: Ring, zoom: F64) {
+// Where a ring or the piece would go, and where its lines would be.
+view Preview(rings: [Ring], zoom: F64) {
+  live taller = game.urn + rings
+
   <g class="preview">
-    <g class="faint" transform="translate(0 {-profile.height(game.urn)})"><Cutaway ring={ring}/></g>
-    <LineTag urn={game.urn + [ring]} at={game.urn.size} zoom={zoom}/>
+    <g class="faint" transform="translate(0 {-profile.height(game.urn)})">
+      <Cutaways rings={rings}/>
+    </g>
+    for at in game.urn.size..@taller.size { <LineTag urn={@taller} at={at} zoom={zoom}/> }
   </g>
 }
 

@@ -1,5 +1,6 @@
 // The niche's picture: the potter's wheel, and whatever stands on it.
 import ../game
+import ../hand
 import ../pictures/profile
 import ../pour
 import ../words
@@ -12,8 +13,14 @@ const closest_zoom = 1.2
 // The tallest that an urn is drawn. Until it's finished, there has to be room over it for a jug.
 live headroom = if pour.phase == :won { 540.0 } else { 465.0 }
 
+// That room is enough for the preview of a ring, but not of a piece.
+live previews_piece = hand.is_offering_piece and pour.phase is :dry | :missed(_)
+
+live height = profile.height(game.urn)
+  + if @previews_piece { profile.height(game.piece) } else { 0.0 }
+
 // The view draws back as the urn grows.
-live zoom = @headroom / max(profile.height(game.urn), @headroom / closest_zoom)
+live zoom = @headroom / max(@height, @headroom / closest_zoom)
 
 pub view Stage() {
   <svg
@@ -26,7 +33,7 @@ pub view Stage() {
       <Wheel/>
       if pour.phase == :won { <TurningUrn/> } else { <OpenUrn zoom={@zoom}/> }
     </g>
-    if game.urn.is_empty() { <Brief/> }
+    if game.urn.is_empty() and not @previews_piece { <Brief/> }
   </svg>
 }
 
