@@ -2,7 +2,7 @@
 // test/colors.sh runs them. They're marked browser_only so that a plain `stet test`, which may not
 // start read_pixels.mjs, leaves them out.
 import test_tabs { BrowserTab, becomes_true, browser_only, css, open_tab, wait }
-import ../playing { message, pour_all, stack }
+import ../playing { lift_each, message, pour_all, stack }
 import ./reading { Point, nth }
 
 data Pixel { r: Int, g: Int, b: Int }
@@ -32,6 +32,13 @@ fn Pixel.looks(self, color: Color) -> Bool {
 // For each element, the colors that fill at least a fifth of its box. The picture is left in
 // tmp/screenshots.
 fn colors_of(tab: BrowserTab, selector: Str, picture: Str) -> List<List<Color>> {
+  pixels_of(tab, selector, picture).map(pixels => {
+    Color.all.filter(color => pixels.count(pixel => pixel.looks(color)) * 5 >= pixels.size)
+  })
+}
+
+// For each element, a grid of pixels from all over its box.
+fn pixels_of(tab: BrowserTab, selector: Str, picture: Str) -> List<List<Pixel>> {
   tab.screenshot(picture)
   tab.bounding_boxes(css(selector)).map(box => {
     grid = List.filled_by(400, at => Point {
@@ -39,8 +46,7 @@ fn colors_of(tab: BrowserTab, selector: Str, picture: Str) -> List<List<Color>> 
       y: box.y + box.height * (F64(at / 20) + 0.5) / 20.0,
     })
 
-    pixels = Screenshots.pixels(picture, grid)
-    Color.all.filter(color => pixels.count(pixel => pixel.looks(color)) * 5 >= grid.size)
+    Screenshots.pixels(picture, grid)
   })
 }
 
@@ -84,4 +90,20 @@ test "a level is blue until its jug has met it, and red in the row if its jug ha
   wait(1s)
   expect colors_of(tab, ".line-tag rect", "levels-poured") == [[:green], [:blue]]
   expect colors_of(tab, ".jugs .stop", "levels-poured") == [[:green], [:red]]
+}
+
+test "the figures of a ring that's in use stand out from the shelf" {
+  browser_only()
+  set_time_limit(120s)
+  tab = open_tab("/?urn=1")
+  stack(tab, [1, 3])
+  lift_each(tab, [2])
+  wait(1s)
+  figures = pixels_of(tab, ".shelf .cups, .shelf .rim-stamp text", "figures-in-use")
+  expect figures.size == 11
+
+  // Each is light on dark.
+  for pixels in figures {
+    expect pixels.any(pixel => pixel.g > 170) and pixels.any(pixel => pixel.g < 90)
+  }
 }

@@ -11,7 +11,8 @@
   box-shadow: inset 0 6px 18px rgb(0 0 0 / 0.4), 0 0 0 6px var(--molding);
 }
 
-li { position: relative; margin: 0; padding: 0.3rem 0 2rem }
+li { position: relative; margin: 0; padding: 0.3rem 0 2rem; container-type: inline-size }
+li:not(:nth-child(3n)) { box-shadow: 1px 0 rgb(0 0 0 / 0.3) }
 
 /* The first place in each row draws the plank for all of it, so a short row has a whole plank. */
 li:nth-child(3n + 1)::after {
@@ -31,7 +32,27 @@ li:nth-child(3n + 1)::after {
 .ring { user-select: none; -webkit-touch-callout: none }
 .ring svg { display: block; width: 100%; height: auto; overflow: visible; transition: opacity 0.2s, filter 0.2s }
 .misfit .ring svg { opacity: 0.78; filter: saturate(0.6) }
-:is(.stacked, .lifted) .ring svg { opacity: 0.17; filter: grayscale(1) }
+/* Only the clay of a ring that's in use fades. Its figures are still needed. */
+.clay { transition: opacity 0.2s }
+:is(.stacked, .lifted) .clay { opacity: 0.3 }
+
+.whereabouts {
+  position: absolute;
+  bottom: 1.1rem;
+  left: calc(50% - 0.3rem);
+  z-index: 1;
+  translate: -50%;
+  padding: 0 0.4em;
+  border-radius: 0.3rem;
+  font-size: 0.78rem;
+  font-weight: 600;
+  line-height: 1.3rem;
+  white-space: nowrap;
+  pointer-events: none;
+}
+.stacked .whereabouts { background: #2b6a6f; color: #fff }
+.lifted .whereabouts { background: #dcb27f; color: #3a1d0c }
+@container (width < 11rem) { .roomy { display: none } }
 
 /* A flipped ring is drawn afresh, and starts out looking as it did before. */
 .flipping { transform-box: fill-box; transform-origin: center; animation: flip 0.3s ease-out }
@@ -67,6 +88,7 @@ li:nth-child(3n + 1)::after {
   .unit { display: none }
   .ring :global(.rim-stamp > *) { scale: 1.3 }
   .flip, .lift { bottom: 0.25rem; z-index: 1; background: #6d5140 }
+  .whereabouts { bottom: 0.6rem; left: 50%; padding: 0 0.1em; font-size: 0.62rem; line-height: 1.1rem }
   .flip { left: 0.1rem }
   .lift { right: 0.1rem; width: 1.9rem; font-size: 0.72rem }
 }

@@ -46,6 +46,11 @@ view Place(id: RingId, ring: Ring) {
         wanted_rim={if @is_here { game.bench.mouth() } else { none }}
       />
     </button>
+    if @is_stacked {
+      <span class="whereabouts"><span class="roomy">"In the "</span>"urn"</span>
+    } else if @is_lifted {
+      <span class="whereabouts"><span class="roomy">"On the "</span>"board"</span>
+    }
     // Some rings are the same either way up.
     if ring.flipped() != ring {
       <button
@@ -82,7 +87,7 @@ view RingCard(ring: Ring, wanted_rim: Int?, is_flipping: Bool) {
 
   <svg viewBox="-175 -108 376 206" aria-hidden="true">
     <g transform="translate(0 {@height / 2.0})">
-      <g class.flipping={is_flipping}><Cutaway ring={ring}/></g>
+      <g class="clay" class.flipping={is_flipping}><Cutaway ring={ring}/></g>
       <RimStamp
         size={ring.shape.top}
         x={0.0}

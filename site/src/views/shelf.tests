@@ -1,5 +1,5 @@
 import test_tabs { css, open_tab }
-import ../playing { message, open_with, stack }
+import ../playing { lift_each, message, open_with, stack }
 import ../rules/choice
 import ../rules/collection
 import ./reading { attribute, nth }
@@ -42,6 +42,28 @@ test "a ring that can't be flipped isn't shown turning over" {
   tab.click("Take off ring 1")
   tab.click("Flip ring 1")
   expect tab.count(css(".flipping")) == 1
+}
+
+test "each ring that's in use says where it is, and still shows its figures" {
+  tab = open_tab("/?urn=3")
+  stack(tab, [2, 4])
+  lift_each(tab, [4, 1])
+  expect tab.texts(css(".whereabouts")) == ["On the board", "In the urn", "On the board"]
+  expect tab.count(css(".shelf > {nth("li", 2)} .whereabouts")) == 0
+  expect tab.texts(css(".stacked .cups")) == ["1", "3"]
+  expect tab.texts(css(".lifted .cups")) == ["4", "5", "2"]
+    and tab.count(css(".lifted.misfit")) == 0
+}
+
+test "a ring's buttons and its label are clear of each other, from 320 pixels wide" {
+  design = collection.numbered(12).design
+  tab = open_with("12", design[..4], piece: design[4..])
+  for (width, height) in [(320, 568), (568, 320), (832, 600), (1280, 800)] {
+    tab.resize(width, height)
+    boxes = tab.bounding_boxes(css(".flip, .lift, .whereabouts"))
+    expect boxes.size == 10 + 12 + 9
+    for at, box in boxes { expect not boxes[..at].any(other => other.overlaps(box)) }
+  }
 }
 
 // The pile of the fourth urn has five rings.
