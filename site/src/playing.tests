@@ -49,3 +49,6 @@ pub fn piece_is(tab: BrowserTab, rings: Str) -> Bool {
   said = tab.texts(css(".board [aria-live]")).join("")
   said.starts_with("The piece is {rings}.") or said.starts_with("The piece is {rings}, from")
 }
+
+// How many jugs of the row are drawn empty.
+pub fn empty_jugs(tab: BrowserTab) -> Int { tab.count(css(".jugs .pot > [fill-opacity]")) }

@@ -1,5 +1,5 @@
-import test_tabs { css, open_tab, wait }
-import ./playing { message, open_with, pour_all, stack }
+import test_tabs { css, open_tab, role, wait }
+import ./playing { empty_jugs, message, open_with, pour_all, stack }
 import ./rules/collection
 
 with test_tabs
@@ -27,6 +27,18 @@ test "the pouring ends at the first jug that misses" {
   expect message(tab) == "The honey jug stopped at 4 cups, 4 under the line at 8."
   expect tab.count(css(".band")) == 1 and tab.count(css(".spill")) == 0
   expect tab.count(css(".jug-missed")) == 1 and tab.count(css(".jug-full")) == 1
+}
+
+test "a jug is empty once it has been poured, even if it missed, until the urn is drained" {
+  tab = open_tab("/")
+  stack(tab, [3, 2])
+  expect empty_jugs(tab) == 0
+  pour_all(tab)
+  expect empty_jugs(tab) == 1
+  expect tab.is_visible(role(:img, "The honey jug, 4 cups, empty"))
+    and tab.is_visible(role(:img, "The wine jug, 10 cups"))
+  tab.click("Take off ring 2")
+  expect empty_jugs(tab) == 0 and tab.is_visible(role(:img, "The honey jug, 4 cups"))
 }
 
 test "a pour can pass a line, or have none to meet" {

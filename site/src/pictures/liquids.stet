@@ -50,9 +50,14 @@ const jug_body =
   "M -36 -92 Q -8 -86 20 -91 C 12 -72 16 -66 26 -54 C 42 -34 32 -12 19 -4 L 21 0 H -21 "
     + "L -19 -4 C -32 -12 -42 -34 -26 -54 C -16 -66 -17 -78 -36 -92 Z"
 
-pub view Jug(liquid: Liquid) {
+// An empty jug is an outline in its color.
+pub view Jug(liquid: Liquid, is_empty: Bool = false) {
   <path d="M 16 -78 C 52 -90 58 -46 30 -32" fill="none" stroke={liquid.color} stroke-width="7"/>
-  <path d={jug_body} fill={liquid.color}/>
-  <path d={jug_body} fill="url(#roundness)"/>
-  <path d="M -18 -68 Q 0 -63 17 -68" fill="none" stroke="#fff8" stroke-width="3"/>
+  if is_empty {
+    <path d={jug_body} fill={liquid.color} fill-opacity="0.1" stroke={liquid.color} stroke-width="6" stroke-linejoin="round"/>
+  } else {
+    <path d={jug_body} fill={liquid.color}/>
+    <path d={jug_body} fill="url(#roundness)"/>
+    <path d="M -18 -68 Q 0 -63 17 -68" fill="none" stroke="#fff8" stroke-width="3"/>
+  }
 }

@@ -1,5 +1,7 @@
 import test_tabs { BrowserTab, css, open_tab }
-import ../playing { figures, lift_each, lines, message, open_with, piece_is, pour_all, stack }
+import ../playing {
+  empty_jugs, figures, lift_each, lines, message, open_with, piece_is, pour_all, stack,
+}
 import ../rules/collection
 import ./calipers
 import ./reading { corners, nth, numbers }
@@ -27,7 +29,7 @@ test "a low ring is swapped while the rings over it wait on the board" {
   expect lines(tab) == ["15", "24", "36", "49", "57"] and figures(tab).is_empty()
   stack(tab, [5, 12])
   pour_all(tab)
-  expect tab.count(css(".fired .band")) == 6
+  expect tab.count(css(".fired .band")) == 6 and empty_jugs(tab) == 6
 }
 
 test "an urn is built from the top down, turned over, put on and lifted again, by its keys" {
@@ -86,11 +88,11 @@ test "an urn wins beside a piece, and is drained only by a move that changes it"
   expect tab.count(css(".fired")) == 1 and rims(tab) == ["3", "5"]
   tab.click("Put on")
   expect message(tab) == "The piece won't join the urn. It has no rim of 4 at either end."
-  expect tab.count(css(".fired")) == 1
+  expect tab.count(css(".fired")) == 1 and empty_jugs(tab) == 3
 
   lift_each(tab, [5])
   expect piece_is(tab, "rings 5 and 1") and rims(tab) == ["4", "5"] and figures(tab) == ["3", "9"]
-  expect tab.count(css(".fired, .band")) == 0 and tab.count(css(".jug-full")) == 3
+  expect tab.count(css(".fired, .band")) == 0 and empty_jugs(tab) == 0
 }
 
 test "a ring of the piece is flipped or returned from its place on the shelf" {

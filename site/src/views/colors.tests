@@ -107,3 +107,19 @@ test "the figures of a ring that's in use stand out from the shelf" {
     expect pixels.any(pixel => pixel.g > 170) and pixels.any(pixel => pixel.g < 90)
   }
 }
+
+test "a poured jug is only an outline, in its own color" {
+  browser_only()
+  set_time_limit(120s)
+  tab = open_tab("/?urn=1")
+  stack(tab, [1, 3, 2])
+
+  // A jug's number is written on its belly.
+  expect colors_of(tab, ".jugs text", "jugs-full") == [[:honey], [:wine]]
+  pour_all(tab)
+  wait(1s)
+  expect colors_of(tab, ".jugs text", "jugs-empty").all(colors => colors.is_empty())
+  [first, second] = pixels_of(tab, ".jugs .pot", "jugs-empty") else panic("there are two jugs")
+  expect first.count(pixel => pixel.looks(:honey)) > 20
+  expect second.count(pixel => pixel.looks(:wine)) > 20
+}

@@ -6,7 +6,7 @@ text { fill: #26140a; font-size: 25px; font-weight: 700 }
 
 .pot { transition: opacity 0.3s }
 .jug-tipped .pot { opacity: 0.15 }
-.jug-tipped text { fill: var(--ink) }
+:is(.jug-tipped, .jug-met, .jug-missed) text { fill: var(--ink) }
 
 .stop {
   display: inline-flex;

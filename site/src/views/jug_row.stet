@@ -18,14 +18,15 @@ pub view JugRow() {
 view JugPlace(jug: Size, cups: Cups, stop: Int) {
   live scale = liquids.jug_scale(cups)
   live state = pour.state_of(jug)
+  live is_empty = @state is :met | :missed
 
   <li class="jug-{@state.name}">
     <svg
       viewBox="-50 -100 108 102"
       role="img"
-      aria-label="The {words.jug_name(jug)}, {words.cups(cups)}"
+      aria-label="The {words.jug_name(jug)}, {words.cups(cups)}{if @is_empty { ", empty" } else { "" }}"
     >
-      <g class="pot" transform="scale({@scale})"><Jug liquid={liquids.in_jug(jug)}/></g>
+      <g class="pot" transform="scale({@scale})"><Jug liquid={liquids.in_jug(jug)} is_empty={@is_empty}/></g>
       <text y={-33.0 * @scale}>"{cups}"</text>
     </svg>
     <span class="stop">
