@@ -19,6 +19,10 @@ pub view Rules() {
       <strong>"Pour."</strong>
       " The jugs go in from left to right, and each has to stop exactly on a line. Any shape that meets every line wins, and plain rings may be left over."
     </li>
+    <li>
+      <strong>"Use the board."</strong>
+      " Lift moves a ring there, with any that are over it in the urn, and they join under the piece that's waiting. The piece's figures are the cups between its ends and its lines. Put on moves all of it to the top of the urn, and Turn over turns it upside down. Pick one of its rings to return that to the shelf, with those under it."
+    </li>
   </ol>
 }
 

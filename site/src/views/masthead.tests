@@ -21,3 +21,16 @@ test "every dialog opens with its title in sight, at any size, and Escape closes
     expect tab.count(css("dialog")) == 0 and tab.is_focused(button)
   }
 }
+
+test "the help explains the board, and lists its keys" {
+  tab = open_tab("/?urn=12")
+  tab.click("How to play")
+  expect tab.has_text(css("dialog .rules"), "Use the board.")
+  for label in [
+    "Lift the top ring to the board",
+    "Put the piece on the urn",
+    "Turn the piece over",
+  ] {
+    expect tab.is_visible(label)
+  }
+}
