@@ -54,7 +54,14 @@ const jug_body =
 pub view Jug(liquid: Liquid, is_empty: Bool = false) {
   <path d="M 16 -78 C 52 -90 58 -46 30 -32" fill="none" stroke={liquid.color} stroke-width="7"/>
   if is_empty {
-    <path d={jug_body} fill={liquid.color} fill-opacity="0.1" stroke={liquid.color} stroke-width="6" stroke-linejoin="round"/>
+    <path
+      d={jug_body}
+      fill={liquid.color}
+      fill-opacity="0.1"
+      stroke={liquid.color}
+      stroke-width="6"
+      stroke-linejoin="round"
+    />
   } else {
     <path d={jug_body} fill={liquid.color}/>
     <path d={jug_body} fill="url(#roundness)"/>

@@ -145,8 +145,11 @@ pub fn Bench.lift(edit self, id: RingId) -> Bool {
   claim result
     == (not old @board.has(id) and (fits_as_it_stands or rim == some(moved[0].shape.bottom)))
   claim if not result { identical(self, old self) }
+  claim if result { @pile == old @pile and @urn() == (old @urn())[..height] }
+
   claim if result {
-    @pile == old @pile and @urn() == (old @urn())[..height] and @board.has(id)
+    @board == old @lifted_with(id) + old @board
+      or @board == (old @lifted_with(id)).reversed() + old @board
   }
 
   claim if result and fits_as_it_stands { @piece() == moved + old @piece() }
@@ -209,21 +212,41 @@ pub fn Bench.fitted_piece(self) -> List<Ring>? {
 // Puts the piece on as `form` has it, which may take a turn and some flips first.
 pub fn Bench.put_on_as(edit self, form: [Ring]) -> Bool {
   require form.size == @board.size
-
-  for is_turned in [false, true] {
-    var next = self
-    if is_turned { next.turn_over() }
-    for at, id in copy next.board {
-      if next.rings[id] != form[at] { _ = next.flip(id) }
-    }
-
-    if next.piece() == form and next.put_on() {
-      self = next
-      return true
-    }
+  spec mouth = old @mouth()
+  claim if form.size > 0
+      and piece.is_form_of(form, old @piece())
+      and (mouth is none or mouth == some(form[0].shape.bottom)) {
+    result and @urn() == old @urn() + form and @board.is_empty()
   }
 
-  false
+  var next = self
+  next.flip_to_match(form)
+  if next.piece() != form {
+    next = self
+    next.turn_over()
+    next.flip_to_match(form)
+  }
+
+  if next.piece() != form or not next.put_on() { return false }
+  self = next
+  true
+}
+
+// Presses the flip button of each ring of the piece that isn't as `form` has it.
+fn Bench.flip_to_match(edit self, form: [Ring]) {
+  require form.size == @board.size
+  claim @urn() == old @urn() and @board == old @board
+  claim if piece.differs_by_flips(form, old @piece()) { @piece() == form }
+
+  for at in 0..form.size {
+    invariant @urn() == old @urn() and @board == old @board
+    invariant every later in at..form.size { @piece()[later] == (old @piece())[later] }
+    invariant if piece.differs_by_flips(form, old @piece()) {
+      every done in 0..at { @piece()[done] == form[done] }
+    }
+
+    if @rings[@board[at]] != form[at] { _ = @flip(@board[at]) }
+  }
 }
 
 // Puts the piece's lowest `count` rings back on the shelf.
@@ -269,18 +292,21 @@ pub fn Bench.find_on_shelf(self, wanted: Ring) -> RingId? {
 
 // Stacks as much of `urn` as the pile allows. It may have been saved, so it isn't trusted.
 pub fn Bench.rebuilt(pile: [Ring], urn: [Ring]) -> Bench {
-  claim result.pile == pile and urn.starts_with(result.urn())
+  claim result.pile == pile and urn.starts_with(result.urn()) and result.board.is_empty()
 
-  // Any urn that a player could have stacked comes back whole.
+  // Any urn that a player could have stacked comes back whole, and so does any foot of one.
   claim if ways.can_be_stacked(pile, urn) { result.urn() == urn }
+  claim every goal: Bench {
+    if goal.pile == pile and goal.urn().starts_with(urn) { result.urn() == urn }
+  }
 
   var bench = Bench(pile)
   for at, ring in urn {
-    invariant bench.pile == pile and bench.urn() == urn[..at]
+    invariant bench.pile == pile and bench.urn() == urn[..at] and bench.board.is_empty()
 
     // If some bench holds the whole urn, its next ring can't have been used up.
     prove every goal: Bench {
-      if goal.pile == pile and goal.urn() == urn { bench.has_on_shelf(ring) }
+      if goal.pile == pile and goal.urn().starts_with(urn) { bench.has_on_shelf(ring) }
     } by {
       ways.the_next_ring_is_on_the_shelf(goal, bench)
     }
@@ -296,8 +322,23 @@ pub fn Bench.lay_piece(edit self, wanted: [Ring]) {
   require @board.is_empty()
   claim @pile == old @pile and @urn() == old @urn() and wanted.starts_with(@piece())
   claim if ways.can_be_set_out(@pile, @urn(), wanted) { @piece() == wanted }
+  claim if ways.has_enough(@pile, @urn(), wanted) and piece.is_joined(wanted) { @piece() == wanted }
 
-  for ring in wanted {
+  prove every goal: Bench { ways.has_enough(goal.pile, goal.urn(), goal.piece()) } by {
+    ways.a_bench_has_enough(goal)
+  }
+
+  prove if ways.can_be_set_out(@pile, @urn(), wanted) {
+    ways.has_enough(@pile, @urn(), wanted) and piece.is_joined(wanted)
+  }
+
+  for at, ring in wanted {
+    invariant @pile == old @pile and @urn() == old @urn() and @piece() == wanted[..at]
+
+    prove if ways.has_enough(@pile, @urn(), wanted) { @has_on_shelf(ring) } by {
+      ways.a_piece_finds_its_next_ring(self, wanted)
+    }
+
     id = @find_on_shelf(ring) else return
     if @board.last() is some(top) and @rings[top].shape.top != ring.shape.bottom { return }
     @rings[id] = ring

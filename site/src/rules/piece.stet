@@ -2,6 +2,10 @@
 import ./pouring
 import ./ring { Ring }
 
+pub spec fn is_joined(rings: [Ring]) -> Bool {
+  every at in 1..rings.size { rings[at - 1].shape.top == rings[at].shape.bottom }
+}
+
 pub fn turned_over(rings: [Ring]) -> List<Ring> {
   claim result.size == rings.size
   claim every at, ring in result { ring == rings[rings.size - 1 - at].flipped() }
@@ -54,6 +58,13 @@ fn with_any_flips(rings: [Ring]) -> List<List<Ring>> {
 
   top = rings.last() else return [[]]
   lower = with_any_flips(rings[..rings.size - 1])
+  prove every other: List<Ring> {
+    if differs_by_flips(other, rings) {
+      lower.has(other[..rings.size - 1])
+        and other == other[..rings.size - 1] + [other[rings.size - 1]]
+    }
+  }
+
   as_it_stands = lower.map(under => under + [top])
   if top.shape.bottom != top.shape.top or top.flipped() == top { return as_it_stands }
   as_it_stands + lower.map(under => under + [top.flipped()])

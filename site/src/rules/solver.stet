@@ -1,11 +1,12 @@
 // Finds the urns that win, to count them and to give hints.
 import ./bench { Bench }
-import ./piece
+import ./keeping
+import ./piece { is_form_of }
 import ./pouring
 import ./ring { Cups, Ring }
 import ./ways {
   can_win_by_flips, can_win_from, has_a_line_for_each_jug, has_no_repeats, is_win_by_flips,
-  is_win_from,
+  is_win_from, keeps_the_piece,
 }
 
 // Every winning urn that begins with what's stacked. Each ends at the ring with the last line,
@@ -111,59 +112,6 @@ pub type Hint =
 
 // One step toward a win, which keeps as much of the player's urn and piece as it can.
 pub fn hint(bench: Bench, jugs: [Cups]) -> Hint {
-  var cleared = bench
-  cleared.clear_board()
-  given = hint_for_the_urn(cleared, jugs)
-  if bench.board.is_empty() or given is not :add(_) { return given }
-
-  if form_to_follow(bench.urn(), bench, jugs) is some(form) { return :put_on(form) }
-  for win in winning_urns(cleared, jugs) {
-    if can_keep_the_piece(win, bench, jugs) { return :add(win[bench.stack.size]) }
-  }
-
-  :take_apart
-}
-
-// The first form of the piece that can go on top of `foot`, and then win. It may reach over the
-// last line, so it isn't enough to look for it in the winning urns.
-fn form_to_follow(foot: [Ring], bench: Bench, jugs: [Cups]) -> List<Ring>? {
-  for form in piece.forms(bench.piece()) {
-    taller = Bench.rebuilt(bench.pile, foot + form)
-    if taller.urn() == foot + form and not winning_urns(taller, jugs).is_empty() { return form }
-  }
-
-  none
-}
-
-// Whether this win can do without the piece, or can take it whole after its next ring or a later
-// one.
-fn can_keep_the_piece(win: [Ring], bench: Bench, jugs: [Cups]) -> Bool {
-  var beside = Bench.rebuilt(bench.pile, win)
-  beside.lay_piece(bench.piece())
-  if beside.piece() == bench.piece() { return true }
-  for at in bench.stack.size + 1..win.size {
-    if form_to_follow(win[..at], bench, jugs) is not none { return true }
-  }
-
-  false
-}
-
-// Makes the hint's move. Returns false if it can't be made on this bench.
-pub fn follow(given: Hint, edit bench: Bench) -> Bool {
-  match given {
-    :pour => {}
-    :add(ring) => return bench.add_like(ring)
-    :flip(at) => return bench.flip(bench.stack[at])
-    :cut_down_to(count) => bench.cut_down_to(count)
-    :put_on(form) => return bench.put_on_as(form)
-    :take_apart => bench.clear_board()
-  }
-
-  true
-}
-
-fn hint_for_the_urn(bench: Bench, jugs: [Cups]) -> Hint {
-  require bench.board.is_empty()
   claim (result == :pour) == pouring.wins(bench.urn(), jugs)
 
   // The urn that a hint leaves can still win, unless it has all come off.
@@ -173,7 +121,9 @@ fn hint_for_the_urn(bench: Bench, jugs: [Cups]) -> Hint {
     :flip(at) => ways.is_safe_flip(bench, at, jugs)
     :cut_down_to(count) => count == 0
       or count < bench.stack.size and can_win_by_flips(bench.pile, bench.urn()[..count], jugs)
-    :put_on(_) | :take_apart => false
+    :put_on(form) =>
+      is_form_of(form, bench.piece()) and can_win_from(bench.pile, bench.urn() + form, jugs)
+    :take_apart => can_win_from(bench.pile, bench.urn(), jugs)
   }
 
   // It flips only a ring that every win from this urn needs flipped, so no later hint flips it
@@ -193,10 +143,23 @@ fn hint_for_the_urn(bench: Bench, jugs: [Cups]) -> Hint {
     }
   }
 
+  // It never takes apart a piece that a win from this urn could keep.
+  claim if result == :take_apart and has_a_line_for_each_jug(bench.pile, jugs) {
+    every goal: Bench { not keeps_the_piece(goal, bench, jugs) }
+  }
+
   if pouring.wins(bench.urn(), jugs) { return :pour }
   height = bench.stack.size
-  if winning_urns(bench, jugs).first() is some(urn) { return :add(urn[height]) }
-  if next_flip(bench, jugs) is some(at) { return :flip(at) }
+
+  // The board's rings count as available.
+  var cleared = bench
+  cleared.clear_board()
+  prove cleared.pile == bench.pile and cleared.urn() == bench.urn()
+  if winning_urns(cleared, jugs).first() is some(urn) {
+    return if bench.board.is_empty() { :add(urn[height]) } else { keeping.hint(bench, jugs) }
+  }
+
+  if next_flip(cleared, jugs) is some(at) { return :flip(at) }
 
   for count in reverse 1..height {
     // Each taller foot has been tried, and can't win.
@@ -206,15 +169,35 @@ fn hint_for_the_urn(bench: Bench, jugs: [Cups]) -> Hint {
       }
     }
 
-    var shorter = bench
+    var shorter = copy cleared
     shorter.cut_down_to(count)
     prove shorter.pile == bench.pile and shorter.urn() == bench.urn()[..count]
     if not winning_urns(shorter, jugs).is_empty() or next_flip(shorter, jugs) is not none {
+      prove can_win_by_flips(bench.pile, shorter.urn(), jugs)
       return :cut_down_to(count)
     }
   }
 
   :cut_down_to(0)
+}
+
+// Makes the hint's move. Returns false if it can't be made on this bench.
+pub fn follow(given: Hint, edit bench: Bench) -> Bool {
+  // Only two kinds of hint touch the piece.
+  claim if given is :pour | :add(_) | :flip(_) | :cut_down_to(_) {
+    bench.piece() == old bench.piece()
+  }
+
+  match given {
+    :pour => {}
+    :add(ring) => return bench.add_like(ring)
+    :flip(at) => return bench.flip(bench.stack[at])
+    :cut_down_to(count) => bench.cut_down_to(count)
+    :put_on(form) => return bench.put_on_as(form)
+    :take_apart => bench.clear_board()
+  }
+
+  true
 }
 
 // For an urn that can't win as it stands, this is the lowest ring to flip, if flips can save it.

@@ -26,7 +26,9 @@ view JugPlace(jug: Size, cups: Cups, stop: Int) {
       role="img"
       aria-label="The {words.jug_name(jug)}, {words.cups(cups)}{if @is_empty { ", empty" } else { "" }}"
     >
-      <g class="pot" transform="scale({@scale})"><Jug liquid={liquids.in_jug(jug)} is_empty={@is_empty}/></g>
+      <g class="pot" transform="scale({@scale})">
+        <Jug liquid={liquids.in_jug(jug)} is_empty={@is_empty}/>
+      </g>
       <text y={-33.0 * @scale}>"{cups}"</text>
     </svg>
     <span class="stop">
