@@ -239,7 +239,6 @@ fn Bench.flip_to_match(edit self, form: [Ring]) {
   claim if piece.differs_by_flips(form, old @piece()) { @piece() == form }
 
   for at in 0..form.size {
-    invariant @urn() == old @urn() and @board == old @board
     invariant every later in at..form.size { @piece()[later] == (old @piece())[later] }
     invariant if piece.differs_by_flips(form, old @piece()) {
       every done in 0..at { @piece()[done] == form[done] }

@@ -37,15 +37,7 @@ pub fn hint(bench: Bench, jugs: [Cups]) -> Hint {
 
   var cleared = bench
   cleared.clear_board()
-  prove cleared.pile == bench.pile and cleared.urn() == bench.urn()
-  wins = solver.winning_urns(cleared, jugs)
-  for at, win in wins {
-    invariant every goal: Bench {
-      if has_a_line_for_each_jug(bench.pile, jugs) and keeps_the_piece(goal, bench, jugs) {
-        every tried in 0..at { not goal.urn().starts_with(wins[tried]) }
-      }
-    }
-
+  for win in solver.winning_urns(cleared, jugs) {
     if can_keep_the_piece(win, bench, jugs) { return :add(win[bench.stack.size]) }
   }
 
@@ -79,10 +71,7 @@ fn can_keep_the_piece(win: [Ring], bench: Bench, jugs: [Cups]) -> Bool {
 
   var beside = Bench.rebuilt(bench.pile, win)
   beside.lay_piece(bench.piece())
-  if beside.piece() == bench.piece() {
-    prove keeps_the_piece(beside, bench, jugs)
-    return true
-  }
+  if beside.piece() == bench.piece() { return true }
 
   // So any win that begins with this one, and keeps the piece, has it under the last line.
   prove not ways.has_enough(bench.pile, win, bench.piece())
@@ -142,12 +131,6 @@ fn form_to_follow(foot: [Ring], bench: Bench, jugs: [Cups]) -> List<Ring>? {
   }
 
   forms = piece.forms(bench.piece())
-  prove every goal: Bench {
-    if is_win_from(goal, bench.pile, foot, jugs)
-        and stands_at(goal.urn(), bench.piece(), foot.size) {
-      is_win_from(goal, bench.pile, foot + forms[0], jugs)
-    }
-  }
 
   for at, form in forms {
     invariant if has_a_line_for_each_jug(bench.pile, jugs) {
@@ -155,18 +138,6 @@ fn form_to_follow(foot: [Ring], bench: Bench, jugs: [Cups]) -> List<Ring>? {
     }
 
     if can_win(bench.pile, foot + form, jugs) { return form }
-  }
-
-  prove every goal: Bench {
-    if is_win_from(goal, bench.pile, foot, jugs)
-        and has_piece_at(goal.urn(), bench.piece(), foot.size) {
-      is_win_from(
-        goal,
-        bench.pile,
-        foot + goal.urn()[foot.size..foot.size + bench.board.size],
-        jugs,
-      )
-    }
   }
 
   none

@@ -1,6 +1,6 @@
-// What the solver's claims say, and the three facts that their proof rests on: the solver never
-// gives up on the foot of a winning urn, it always finds that urn's next ring on the shelf, and a
-// ring's line shows whether it has to be flipped.
+// What the solver's claims say, and the four facts that their proof rests on: the solver never
+// gives up on the foot of a winning urn, it always finds that urn's next ring on the shelf, a
+// ring's line shows whether it has to be flipped, and a piece over the last line isn't needed.
 import ./bench { Bench }
 import ./every_line
 import ./piece { is_form_of }
@@ -225,6 +225,7 @@ pub proof fn a_piece_finds_its_next_ring(bench: Bench, rings: [Ring]) {
   spec wanted = rings[bench.board.size]
   claim bench.has_on_shelf(wanted)
 
+  // The board has fewer such rings than the whole piece has, and the pile has enough for that.
   the_shelf_has_the_rest(bench, wanted)
   prove count_like(bench.piece(), wanted) < count_like(rings, wanted)
 }
@@ -265,6 +266,7 @@ proof fn a_piece_over_the_foot_is_spare(goal: Bench, foot: [Ring], rings: [Ring]
   require goal.urn().starts_with(foot) and foot.size <= at and has_piece_at(goal.urn(), rings, at)
   claim has_enough(goal.pile, foot, rings)
 
+  // The foot and the piece are different stretches of one urn.
   spec form = goal.urn()[at..at + rings.size]
   prove goal.urn() == foot + goal.urn()[foot.size..at] + form + goal.urn()[at + rings.size..]
   prove every wanted: Ring {
