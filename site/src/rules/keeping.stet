@@ -131,7 +131,6 @@ fn form_to_follow(foot: [Ring], bench: Bench, jugs: [Cups]) -> List<Ring>? {
   }
 
   forms = piece.forms(bench.piece())
-
   for at, form in forms {
     invariant if has_a_line_for_each_jug(bench.pile, jugs) {
       every tried in 0..at { not can_win_from(bench.pile, foot + forms[tried], jugs) }

@@ -1,4 +1,4 @@
-import test_tabs { BrowserTab, css, open_tab }
+import test_tabs { BrowserTab, css, open_tab, wait }
 import ../playing {
   empty_jugs, figures, lift_each, lines, message, open_with, piece_is, pour_all, stack,
 }
@@ -93,6 +93,30 @@ test "an urn wins beside a piece, and is drained only by a move that changes it"
   lift_each(tab, [5])
   expect piece_is(tab, "rings 5 and 1") and rims(tab) == ["4", "5"] and figures(tab) == ["3", "9"]
   expect tab.count(css(".fired, .band")) == 0 and empty_jugs(tab) == 0
+}
+
+test "moves between the shelf and the board don't disturb a pour" {
+  tab = open_with("4", collection.numbered(4).design)
+  tab.set_frame_rate(10)
+  tab.press("p")
+  wait(1s)
+  for button in ["Lift ring 1", "Turn over", "Flip ring 1", "Return ring 1", "Undo"] {
+    tab.click(button)
+    expect message(tab) == "Pouring the honey jug…"
+  }
+
+  wait(6s)
+  expect tab.count(css(".fired .band")) == 3 and piece_is(tab, "ring 1")
+}
+
+test "each of the board's buttons works by Enter, and keeps the focus" {
+  tab = open_tab("/?urn=1")
+  for button in ["Lift ring 2", "Lift ring 1", "Turn over", "Put on"] {
+    tab.press_in(button, "enter")
+    expect tab.is_focused(button)
+  }
+
+  expect lines(tab) == ["5", "9"]
 }
 
 test "a ring of the piece is flipped or returned from its place on the shelf" {

@@ -11,7 +11,7 @@
   box-shadow: inset 0 6px 18px rgb(0 0 0 / 0.4), 0 0 0 6px var(--molding);
 }
 
-li { position: relative; margin: 0; padding: 0.3rem 0 2rem; container-type: inline-size }
+li { position: relative; margin: 0; padding: 0.3rem 0 2.2rem; container-type: inline-size }
 li:not(:nth-child(3n)) { box-shadow: 1px 0 rgb(0 0 0 / 0.3) }
 
 /* The first place in each row draws the plank for all of it, so a short row has a whole plank. */
@@ -38,7 +38,7 @@ li:nth-child(3n + 1)::after {
 
 .whereabouts {
   position: absolute;
-  bottom: 1.1rem;
+  bottom: 0.95rem;
   left: calc(50% - 0.3rem);
   z-index: 1;
   translate: -50%;
@@ -65,7 +65,7 @@ li:nth-child(3n + 1)::after {
 
 .flip, .lift {
   position: absolute;
-  bottom: 0.8rem;
+  bottom: 0.65rem;
   display: flex;
   align-items: center;
   justify-content: center;
