@@ -21,7 +21,8 @@ After a change to the potter or the solver, also run `stet run slow/every_pile.s
 - Click a ring, or drag it to the wheel, to put it on the urn. Click it again to take it off, along
   with any rings over it. The ↑↓ button flips it, and a ring that only fits upside down flips itself.
 - The round stamps are a ring's rim sizes. The numbers beside it are the cups that it holds, counted
-  apart over and under its line.
+  apart over and under its line. A ring that's in use keeps its place on the shelf, which says where
+  it is.
 - The **board** beside the wheel holds one *piece* of joined rings. **Lift** (or dragging) moves a
   shelf ring there, or a ring of the urn with all those over it, and they go under any piece that's
   there. **Put on** (or dragging the piece to the wheel) moves the piece to the top of the urn, and
@@ -93,6 +94,7 @@ About the board, I decided that:
 - A win may have plain rings of the piece over its last line.
 - A piece that's dropped anywhere but on the wheel stays on the board.
 - Lift is refused for a ring that's on the board already.
+- The piece, like a ring, isn't previewed on an urn that's being poured or is turning.
 
 ## What's proved
 
@@ -108,12 +110,22 @@ says what the page draws, or that a call ever ends.
 - A level inside a ring is the one that the volume formula gives, rounded down to a two-hundredth
   of the ring's height. That the formula is the volume of the wall that's drawn is only tested.
 
+**The board**
+- No ring is in both the urn and the piece, or twice in the piece, and the piece's joints have equal
+  rims. The shelf is all the other rings.
+- What's lifted goes under the piece, and what's put on goes on top of the urn, as it stands if that
+  fits and otherwise turned over. Rings that could move are refused only if neither end fits, and
+  then nothing changes. The message is only tested.
+- Turning the piece over reverses it and flips each ring, and leaves the urn alone.
+- The piece's figures add up to the level of each of its lines in turn, and in all to what it holds.
+
 **Winning and pouring**
 - An urn wins exactly when each jug's running total is the level of one of its lines.
 - If a pile has as many lines as jugs, a winning urn has every painted ring, and meets every line.
 - A jug is tipped only after all those before it have ended on lines. It's judged only when it's
   empty, and is called a miss exactly when it's off a line. The pace of a pour is only tested.
-- Whatever a handler does, an urn that changes is drained and is no longer fired.
+- Whatever a handler does, an urn that changes is drained and is no longer fired. A move that
+  leaves the urn alone leaves its liquid too.
 - An urn is fired only if it wins, and either that very urn was poured or it was opened as one of
   the puzzle's earlier wins. That the page takes those from what's saved is only tested.
 - No two jugs are given the same color. That the colors look different is only tested.
@@ -128,6 +140,12 @@ says what the page draws, or that a call ever ends.
 - It keeps the tallest foot of the urn that can win, as it stands or with rings flipped in place.
 - It flips only a ring that its button could flip, and that every win from that urn needs flipped.
   No such win needs a lower one flipped.
+- It never takes apart a piece that a win from the urn could keep. A piece that it puts on is the
+  player's own, either way up and perhaps with flips, and the urn can then still win. No other kind
+  of hint changes the piece.
+- The hint for a piece puts it on whenever a win has it next, and unchanged if that can win. If it
+  adds a ring instead, that's the next ring of a win that keeps the piece. That this hint is given
+  whenever there's a piece and a ring would be added is only tested.
 - A puzzle's code, as it's put in the address, reads back as the same puzzle. The next puzzle is
   never the one that's open.
 
@@ -135,9 +153,9 @@ says what the page draws, or that a call ever ends.
 - A win is added only for an urn that's fired, under its own puzzle's code. Saving never drops a
   win of one of the twelve urns, nor any win until there are fifty.
 - A saved urn counts as a win only if it still wins, and always does if it can also be stacked.
-- Playing one puzzle never loses the urn that was begun in another, unless that's a fresh pile and
-  fifty urns have been set aside. An urn that can be stacked is opened whole. That the page opens
-  the one that was saved is only tested.
+- Playing one puzzle never loses the urn or the piece that was begun in another, unless that's a
+  fresh pile and fifty urns have been set aside. An urn and a piece that a player could have made are
+  opened whole. That the page opens the ones that were saved is only tested.
 - The compiler checks that the page saves only through two functions in progress.stet, and the
   sound's switch. That those two pass each change on to the browser is only tested.
 
@@ -146,40 +164,45 @@ says what the page draws, or that a call ever ends.
 - Whenever a puzzle is made, it's checked for rule 5, and that the potter's urn can be stacked from
   its pile. It's proved that no puzzle gets past those checks, so every puzzle can be won.
 - Each move is checked to be on the open puzzle's pile, and each step of a pour to be within its jug.
+- Each hint's move is checked to be one that the rules allow.
 
 ## What's only tested
 
 - That an address keeps its puzzle. The tests pin the twelve urns and about a hundred fresh piles of
   each size. slow/every_pile.stet pins them all, and shows that every seed does give a pile.
 - That a link that names no puzzle says so and changes nothing that's saved, for generated links.
-- That following hints ends in a win, and flips no ring twice, from generated stacks of set and
-  fresh piles.
+- That following hints ends in a win, and flips no ring twice, from generated stacks and
+  pieces of set and fresh piles.
+- That each hint for a piece is the one that a model finds by pressing every button. That's tried for
+  every piece beside each foot of the potter's urn in urns 1 to 7, and for generated ones.
 - That the volume formula agrees with adding up thin discs. The rings, lines and bands of all twelve
   urns are read back from the page, and measured against such discs.
 - That the finished urn turns, that a jug keeps its color from the row to its band, and when a
   line's tag turns green.
 - The colors on the screen, which are read from the pixels of the first urn: its two bands while
-  they're poured and as it turns, its painted lines, and its blue, green and red levels.
+  they're poured and as it turns, its painted lines, its blue, green and red levels, its jugs
+  full and empty, and the figures of its rings in use.
 - That it's the last 50 wins and urns of fresh piles that are kept.
 - Whether a win is called the potter's shape, which is measured for every win of 900 fresh piles.
 - Which sound a jug makes when it meets its line or misses, and that none is made with the sound off.
-- That the largest pile and the dialogs fit screens from 320 pixels wide.
+- That the largest pile, the board and the dialogs fit screens from 320 pixels wide.
 - The rest of the page: its figures and messages, dragging, keys and addresses, and that it hands
   the rules the right urn and jugs.
 
-No test hears what the browser makes of a sound, or reads any other color in the style sheets. The
-rest of the page's look was judged from pictures.
+No test hears what the browser makes of a sound, or reads any other color in the style sheets. What a
+screen reader is given is read from the page, but none has been run. The rest of the page's look was
+judged from pictures.
 
 ## The code
 
 | In site/src/ | What it has |
 |-|-|
-| rules/ | Rings, stacking, pouring, the puzzles, the solver and what's saved, with no vars or views |
+| rules/ | Rings, stacking, the piece, pouring, the puzzles, the solver and what's saved, with no vars or views |
 | pictures/ | The paths and drawings of rings, liquid and finished urns |
 | views/ | The parts of the page, each with its styles |
 | game, pour, hand, progress, sound | The page's state, and what changes it. The urn and its liquid are one `Attempt` |
 
 It uses Stet's look, icons, dialogs, shortcuts, undo history and `extra/sortable/dragging`. It leaves
-`extra/sortable`'s lists, which let any row go anywhere, since a ring may only go on top, and is
-drawn as part of one picture. It leaves toasts, since every message belongs under the urn that it's
-about, and tooltips, since a phone couldn't show them.
+`extra/sortable`'s lists, which let any row go anywhere, since a ring may only go on top of the urn or
+under the piece, and is drawn as part of one picture. It leaves toasts, since every message belongs
+under the urn that it's about, and tooltips, since a phone couldn't show them.
