@@ -38,6 +38,14 @@ After a change to the potter or the solver, also run `stet run slow/every_pile.s
 - A link that names no puzzle opens the one that was played last. The message under the urn says so
   until the next move, hint, pour or puzzle. An address with no `urn`, or an empty one, opens that
   puzzle too, without the message.
+- **Share** copies a link to the puzzle, with the urn and the piece as they stand. If the browser
+  won't copy, the link is shown, to be copied by hand.
+- Such a link is the puzzle's whole address, then `&wheel=` and `&board=`, as in
+  `?urn=12&wheel=6f-11&board=9-3-1f`. Each lists shelf numbers from the bottom up, and is left out if
+  it's empty. An `f` marks a ring that's upside down from how the potter left it.
+- Opening it sets out that urn and piece, with the other rings as the potter left them. If either list
+  can't be read, the puzzle opens as it does from its plain address. Either way, the message says so
+  until the next move, hint, pour or puzzle.
 
 The browser keeps your wins, and each puzzle's urn and piece as you left them. There are two limits:
 
@@ -66,6 +74,9 @@ The browser keeps your wins, and each puzzle's urn and piece as you left them. T
     fits, nothing changes, and the message names the rim that it lacks.
 16. Only the urn is poured and judged. A move that leaves the urn alone doesn't drain it.
 17. A hint never takes apart a piece that a win from the urn as it stands could keep.
+18. A link from Share shows the rings that the sender had on the wheel and the board, in the same order
+    and the same way up.
+19. Pressing Share changes nothing in the game.
 
 Where the brief is silent, I decided that plain rings may be left over, that any ring can be the
 lowest, and that a ring has at most one line. So that a player can reason exactly, each ring holds a
@@ -95,6 +106,20 @@ About the board, I decided that:
 - A piece that's dropped anywhere but on the wheel stays on the board.
 - Lift is refused for a ring that's on the board already.
 - The piece, like a ring, isn't previewed on an urn that's being poured or is turning.
+
+About links, I decided that:
+
+- A link can't be read if it has a ring twice, or a joint whose rims differ, since rules 1 and 14
+  always hold. No ring is flipped to make it fit. Nor is `01`, `+1` or `1F` read as a ring.
+- Looking at a link doesn't cost you your own urn and piece in that puzzle. They stay saved, and the
+  link stays in the address, until you make a move, take a hint or win with the link's urn. Undo goes
+  back to yours even then, until you reload or open another puzzle.
+- A link's urn isn't a win until you've poured it.
+- "Link copied." is a toast, so that the message under the urn stays as it was.
+
+One question is open. With a bare wheel and an empty board, Share's link is the plain address, so a
+friend who has played that puzzle sees their own urn. That's an exception to rule 18, but the link's
+form leaves no way to say "bare".
 
 ## What's proved
 
