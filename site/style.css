@@ -90,7 +90,8 @@ h2 { margin: 0; font-family: var(--font-heading); font-size: 1.8rem }
 
 @media (width < 52rem) {
   .workshop { padding: 0 0.7rem 1rem }
-  .masthead { padding: 0.4rem 0 0.7rem }
+  .masthead { gap: 0; padding: 0.4rem 0 0.7rem }
+  .masthead > button { padding-inline: 0.6rem }
   h1, h2 { font-size: 1.2rem }
   main { grid-template-columns: minmax(0, 5fr) minmax(0, 6fr); gap: 1.2rem }
 

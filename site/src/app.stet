@@ -1,6 +1,7 @@
 // The Measuring Urn. The rules are in rules/, the state is in this folder, and views/ draws it.
 import icons { Icon }
 import widgets/shortcuts
+import widgets/toasts
 import ./commands
 import ./game
 import ./hand
@@ -13,6 +14,7 @@ import ./views/carried_ring { CarriedRing }
 import ./views/help { Rules }
 import ./views/jug_row { JugRow }
 import ./views/masthead { Masthead }
+import ./views/share
 import ./views/shelf { Shelf }
 import ./views/stage { Stage }
 
@@ -20,6 +22,7 @@ import ./views/stage { Stage }
 claim never uses Storage.set except [progress.keep_win, progress.keep_on_wheel, sound.toggle]
 
 with sound.Speaker = sound.WebAudio {}
+with share.Copier = share.BrowserCopier {}
 
 view Page() {
   var keys = shortcuts.Listener()
@@ -38,6 +41,7 @@ view Page() {
       <Workbench/>
     </main>
     <CarriedRing/>
+    <toasts.ToastList/>
   </div>
 }
 

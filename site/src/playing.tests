@@ -52,3 +52,11 @@ pub fn piece_is(tab: BrowserTab, rings: Str) -> Bool {
 
 // How many jugs of the row are drawn empty.
 pub fn empty_jugs(tab: BrowserTab) -> Int { tab.count(css(".jugs .pot > [fill-opacity]")) }
+
+// Presses Share, and gives the link that's copied, from its "?".
+pub fn share(tab: BrowserTab) -> Text {
+  tab.set_clipboard("")
+  tab.click("Share")
+  (_, query) = (tab.copied() else "").cut('?')
+  "?{query else panic("no link was copied")}"
+}

@@ -31,6 +31,11 @@ pub view Help(on.close) {
     // Otherwise the button takes the focus, and a short screen scrolls down to it.
     <h2 tabindex="-1" autofocus>"How to play"</h2>
     <Rules/>
+    <p class="sharing">
+      <Icon name={icons.share_2}/>
+      <strong>" Share"</strong>
+      " copies a link to your urn and piece as they stand, so that a friend can play on from there."
+    </p>
     <shortcuts.Sheet commands={commands.all}/>
     <footer><button class="primary" on.click={on.close()}>"Back to the wheel"</button></footer>
   </dialog.Dialog>

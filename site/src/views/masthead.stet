@@ -1,9 +1,10 @@
-// The page's title, and the buttons that aren't about one puzzle.
+// The page's title, and the buttons that aren't moves in a puzzle.
 import icons { Icon }
 import ../rules/collection { urn_count }
 import ../sound
 import ./cabinet { Cabinet }
 import ./help { Help }
+import ./share { ShareButton }
 
 type Overlay = cabinet | help
 
@@ -17,6 +18,7 @@ pub view Masthead() {
       <span class="wide-only">"Cabinet"</span>
       <span class="tally">"{cabinet.finished_count}/{urn_count}"</span>
     </button>
+    <ShareButton/>
     <button
       class="ghost icon"
       aria-label="Turn the sound {if sound.is_muted { "on" } else { "off" }}"

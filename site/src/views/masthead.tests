@@ -34,3 +34,9 @@ test "the help explains the board, and lists its keys" {
     expect tab.is_visible(label)
   }
 }
+
+test "the help mentions Share" {
+  tab = open_tab("/?urn=12")
+  tab.click("How to play")
+  expect tab.has_text(css("dialog"), "Share copies a link")
+}
