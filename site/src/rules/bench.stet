@@ -344,3 +344,24 @@ pub fn Bench.lay_piece(edit self, wanted: [Ring]) {
     @board.push(id)
   }
 }
+
+// A bench with just these rings in the urn and the piece, and just those in `flipped` upside down.
+// Returns none if one isn't in the pile, is used twice or doesn't join.
+pub fn Bench.set_out(pile: [Ring], stack: [RingId], board: [RingId], flipped: [RingId]) -> Bench? {
+  used = stack + board
+  for at, id in used {
+    if id >= pile.size or used[..at].has(id) { return none }
+  }
+
+  rings = with_flipped(pile, flipped)
+  if has_a_broken_joint(rings, stack) or has_a_broken_joint(rings, board) { return none }
+  Bench { pile, rings, stack, board }
+}
+
+fn has_a_broken_joint(rings: [Ring], ids: [RingId]) -> Bool {
+  for at in 1..ids.size {
+    if rings[ids[at - 1]].shape.top != rings[ids[at]].shape.bottom { return true }
+  }
+
+  false
+}

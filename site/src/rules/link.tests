@@ -23,3 +23,28 @@ test "a ring that's the same either way up is written without an f" {
   expect bench.flip(1) and bench.flip(2) and bench.add(1) and bench.add(2)
   expect query(:numbered(7), bench) == "?urn=7&wheel=2f-3"
 }
+
+test "a link's rings are set out as it lists them, and the rest lie as the potter left them" {
+  bench = bench_from(pile, "4-2f", "3f-1f") else panic("the link wasn't read")
+  expect bench.stack == [3, 1] and bench.board == [2, 0]
+  expect bench.rings == [flare.flipped(), barrel.flipped(), hoop, flare, flare.flipped()]
+  expect bench_from(pile, "", "") == Bench(pile)
+}
+
+test "a list that's out of form, or has a number that's not on the shelf, isn't read" {
+  for list in [
+    "x", "f", "-", "2-", "-2", "2--3", "2,3", "2 3", " 2", "2 ", "+2", "02", "2.0", "2F", "2ff",
+    "f2", "2f3", "２", "0", "0f", "6", "2-6f", "72057594037927938", "9223372036854775807",
+    "-9223372036854775808", "99999999999999999999",
+  ] {
+    expect bench_from(pile, list, "") is none and bench_from(pile, "1", list) is none
+  }
+}
+
+test "nor is one that has a ring twice, or a joint whose rims differ" {
+  for list in ["2-2", "2-3-2f", "1-1f", "2-1", "1f-2", "2-3-5f"] {
+    expect bench_from(pile, list, "") is none and bench_from(pile, "", list) is none
+  }
+
+  expect bench_from(pile, "1-2", each("2", "3-2f", "1f")) is none
+}
