@@ -6,6 +6,7 @@ import ./progress
 import ./rules/attempt { Attempt }
 import ./rules/bench { Bench, RingId }
 import ./rules/choice { Choice }
+import ./rules/link
 import ./rules/potter { Seed }
 import ./rules/solver
 import ./sound
@@ -27,8 +28,7 @@ pub var next_seed: Seed = 0
 live ways = solver.winning_urns(Bench(@puzzle.pile), @puzzle.jugs).size
 live ways_found = solver.count_ways(progress.wins(@chosen) + [@urn])
 
-// Why the last move was refused, what a hint did, or that a link was broken. The next move clears
-// it.
+// Why the last move was refused, what a hint did, or what a link brought. The next move clears it.
 var notice: Text? = none
 
 pub live message: Text = @notice else match pour.phase {
@@ -38,23 +38,29 @@ pub live message: Text = @notice else match pour.phase {
   :won => words.win(@puzzle.is_potters_shape(@urn), @ways_found, @ways)
 }
 
-// Correcting the address starts the task below again, and this tells it why.
-var was_link_broken = false
+live linked_wheel = router.query("wheel") else ""
+live linked_board = router.query("board") else ""
+live has_linked_urn = not (@linked_wheel.is_empty() and @linked_board.is_empty())
 
 // The address says which puzzle is open, so that it can be shared, and Back works.
 task follow_address {
   restart on router.url
 
+  // That's only ever make_address_plain's doing, so its puzzle is open already.
+  if router.arrival == :replaced { return }
+
   code = router.query("urn") else ""
   if choice.parse(code) is some(asked) {
     open(asked)
-    if @was_link_broken { @notice = words.broken_link(@puzzle.name) }
-    @was_link_broken = false
+    if @has_linked_urn { show_linked_urn() }
   } else {
-    @was_link_broken = not code.is_empty()
-    router.replace("?urn={(progress.last_played() else Choice.numbered(1)).code()}")
+    open(progress.last_played() else Choice.numbered(1))
+    if not code.is_empty() { @notice = words.broken_link(@puzzle.name) }
+    make_address_plain()
   }
 }
+
+fn make_address_plain() { router.replace("?urn={@chosen.code()}") }
 
 // A puzzle opens as it was left, or else with the urn that last won it.
 fn open(asked: Choice) {
@@ -72,11 +78,31 @@ fn open(asked: Choice) {
   progress.keep_on_wheel(@current)
 }
 
+// This saves nothing, so that a look at a friend's urn doesn't cost the player their own.
+fn show_linked_urn() {
+  linked = link.bench_from(@puzzle.pile, @linked_wheel, @linked_board) else {
+    @notice = "That link's urn couldn't be read."
+    make_address_plain()
+    return
+  }
+
+  has_begun = not (@urn.is_empty() and @piece.is_empty())
+  if has_begun and linked != @bench { @history.record(@bench) }
+  @current.rearrange(linked)
+  @notice = "Here's the urn from the link."
+}
+
+// Any link has to leave the address, or a reload would put its urn back in place of this one.
+fn keep_urn() {
+  progress.keep_on_wheel(@current)
+  if @has_linked_urn { make_address_plain() }
+}
+
 fn show(take next: Bench) {
   @notice = none
   @current.rearrange(next)
   if @current.phase == :dry { stop_pouring() }
-  progress.keep_on_wheel(@current)
+  keep_urn()
 }
 
 fn move_to(take next: Bench) {
@@ -193,7 +219,9 @@ pub action pour_jugs() {
 
   // A move that was refused during the pour mustn't hide how it ended.
   @notice = none
-  if @current.phase == :won { progress.keep_win(@current) }
+  if @current.phase != :won { return }
+  progress.keep_win(@current)
+  if @has_linked_urn { keep_urn() }
 }
 
 // pour.stet takes these two steps, each at its time.

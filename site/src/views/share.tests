@@ -1,8 +1,13 @@
-import test_tabs { becomes_true, css, open_tab, wait }
-import ../playing { lift_each, lines, message, open_with, share, stack }
+import test_tabs { BrowserTab, becomes_true, css, open_tab, wait }
+import ../playing {
+  figures, lift_each, lines, message, open_with, piece_is, pour_all, share, stack,
+}
 import ../rules/collection
 
 with test_tabs
+
+const welcome = "Here's the urn from the link."
+const apology = "That link's urn couldn't be read."
 
 test "Share copies the urn, and leaves it and what can be undone as they were" {
   tab = open_tab("/?urn=12")
@@ -69,12 +74,182 @@ Refusal is Copier {
 
 test "a link that the browser won't copy is shown, ready to be copied by hand"
     with Copier = Refusal {} {
-  tab = open_tab("/?urn=3")
-  lift_each(tab, [3, 1, 4])
+  address = "/?urn=12&wheel=6f-11-9-3&board=1f-2f-10-5"
+  tab = open_tab(address)
+  tab.resize(320, 568)
   tab.click("Share")
   field = css("dialog textarea")
-  expect tab.value(field).ends_with("/?urn=3&board=4-1f-3") and tab.is_focused(field)
+  expect tab.value(field).ends_with(address) and tab.is_focused(field)
+  box = tab.bounding_box(field)
+  expect box.x >= 0.0 and box.x + box.width <= 320.0
+  expect not [css("html"), css("dialog"), field].any(part => tab.overflows_horizontally(part))
   expect not tab.is_visible("Link copied.")
   tab.press("escape")
   expect tab.count(css("dialog")) == 0 and tab.is_focused("Share")
+  expect message(tab) == welcome
+}
+
+test "a link sets out its urn and its piece, ready to play on" {
+  tab = open_tab("/?urn=12&wheel=6f-11&board=9-3-1f")
+  expect message(tab) == welcome and tab.is_disabled("Undo")
+  expect tab.name_of(css(".stage")) == "An urn of 2 rings, with no lines"
+  expect tab.is_visible("Take off ring 6") and tab.is_visible("Take off ring 11")
+  expect piece_is(tab, "rings 9, 3 and 1") and figures(tab) == ["5", "9", "12", "8"]
+  expect tab.texts(css(".board .rim-stamp")) == ["3", "6"]
+  tab.click("Put on")
+  expect lines(tab) == ["15", "24", "36"] and share(tab) == "?urn=12&wheel=6f-11-9-3-1f"
+  tab.click("Undo")
+  expect share(tab) == "?urn=12&wheel=6f-11&board=9-3-1f"
+}
+
+test "a link can be to a fresh pile, and a hint goes on from it" {
+  tab = open_tab("/?urn=medium-4821&wheel=2f-4")
+  expect tab.texts(css("h2")) == ["Pile No. 4821"] and lines(tab) == ["3", "15"]
+  tab.click("Hint")
+  expect lines(tab) == ["3", "20"] and share(tab) == "?urn=medium-4821&wheel=2f-4f"
+  expect message(tab) == "One ring was upside down, so it's been flipped."
+}
+
+test "an empty list and a needless f do no harm, and a link's urn can go on to win" {
+  tab = open_tab("/?urn=1&wheel=1-3f&board=")
+  expect lines(tab) == ["4"] and tab.count(css(".piece-ring")) == 0
+  expect share(tab) == "?urn=1&wheel=1-3"
+  stack(tab, [2])
+  pour_all(tab)
+  expect tab.count(css(".fired")) == 1 and tab.texts(css(".tally")) == ["1/12"]
+}
+
+test "a link whose urn can't be read opens its puzzle bare, and says so" {
+  (address, said) = each(
+    ("/?urn=1&wheel=1-x", apology),
+    ("/?urn=1&wheel=4", apology),
+    ("/?urn=1&wheel=1&board=2-", apology),
+    ("/?urn=1&wheel=1-2f", apology),
+    ("/?urn=1&wheel=3&board=3", apology),
+    ("/?urn=1&wheel=%", apology),
+    ("/?urn=13&wheel=1", "That link doesn't name a puzzle, so here is The Beaker."),
+    ("/?wheel=1", "Pick a ring from the shelf to begin the urn."),
+  )
+
+  tab = open_tab(address)
+  expect tab.texts(css("h2")) == ["The Beaker"] and message(tab) == said
+  expect tab.count(css(".stacked-ring, .piece-ring")) == 0 and tab.address() == "/?urn=1"
+}
+
+// The Goblet, with a foot on the wheel and a ring on the board.
+fn open_own_urn() -> BrowserTab {
+  design = collection.numbered(3).design
+  open_with("3", design[..2], piece: design[3..])
+}
+
+const own_urn = "?urn=3&wheel=2-4&board=3"
+
+test "a link with no urn that can be read leaves the player's own on the wheel" {
+  tab = open_own_urn()
+  (usual, kept) = (message(tab), tab.stored(:local, "measuring-urn"))
+  (lists, said) = each(("wheel=1&board=1", apology), ("wheel=&board=", usual))
+  tab.visit("/?urn=3&{lists}")
+  expect message(tab) == said and share(tab) == own_urn
+  expect tab.stored(:local, "measuring-urn") == kept
+}
+
+test "the word about a link's urn stays until a move, a hint, a pour or another puzzle" {
+  tab = open_with("1", collection.numbered(1).design[..1])
+  (list, said) = each(("2", welcome), ("x", apology))
+  tab.visit("/?urn=1&wheel={list}")
+  for button in ["Share", "Cabinet", "Close"] { tab.click(button) }
+  wait(1m)
+  expect message(tab) == said
+
+  each(tab.press("f"), tab.press("h"), tab.press("p"), {
+    tab.click("Cabinet")
+    tab.click(css(".cabinet li:nth-child(2) a"))
+  })
+
+  expect not message(tab).contains("link")
+}
+
+test "a link shows just its own rings, and a look at them or a missed pour costs the player nothing" {
+  tab = open_own_urn()
+  kept = tab.stored(:local, "measuring-urn")
+  for sent in ["?urn=3&board=1", "?urn=3&wheel=1"] {
+    tab.visit("/{sent}")
+    tab.reload()
+    expect share(tab) == sent and message(tab) == welcome
+  }
+
+  pour_all(tab)
+  expect tab.stored(:local, "measuring-urn") == kept
+  tab.click("Cabinet")
+  tab.click(css(".cabinet li:nth-child(3) a"))
+  expect share(tab) == own_urn
+  tab.back()
+  expect share(tab) == "?urn=3&wheel=1"
+}
+
+test "a move makes a link's urn the player's, which a reload keeps and Undo gives up" {
+  tab = open_own_urn()
+  tab.visit("/?urn=3&wheel=1")
+  tab.press("l")
+  expect tab.address() == "/?urn=3"
+  if each(false, true) {
+    for _ in 0..2 { tab.click("Undo") }
+    expect tab.is_disabled("Undo")
+    tab.reload()
+    expect share(tab) == own_urn
+  } else {
+    tab.reload()
+    expect share(tab) == "?urn=3&board=1" and not message(tab).contains("link")
+  }
+}
+
+test "a link's winning urn is fired and kept only once it has been poured" {
+  tab = open_tab("/?urn=1&wheel=1-3-2")
+  tab.reload()
+  expect tab.count(css(".fired")) == 0 and tab.texts(css(".tally")) == ["0/12"]
+  pour_all(tab)
+  expect message(tab) == "It measures true, just as the potter meant."
+  tab.reload()
+  expect tab.count(css(".fired")) == 1 and tab.texts(css(".tally")) == ["1/12"]
+
+  tab.visit("/?urn=1&wheel=2")
+  expect tab.count(css(".fired")) == 0 and tab.texts(css(".tally")) == ["1/12"]
+}
+
+test "a link that's opened in a second tab doesn't disturb the urn that's being made in the first" {
+  first = open_own_urn()
+  second = open_tab("/?urn=3&wheel=1")
+  first.press("backspace")
+  for tab in [first, second] { tab.reload() }
+  expect share(first) == "?urn=3&wheel=2&board=3" and share(second) == "?urn=3&wheel=1"
+}
+
+// The urn, the piece, and which way up each of their rings is.
+fn rings_in_use(tab: BrowserTab, pile_size: Int) -> List<Text?> {
+  var seen: List<Text?> = [tab.name_of(css(".stage")), tab.texts(css(".board [aria-live]"))[0]]
+  for number in 1..=pile_size {
+    for label in ["Take off ring {number}", "Return ring {number}"] {
+      if tab.is_visible(label) {
+        seen.extend([label, tab.attribute(label, "aria-description")])
+      }
+    }
+  }
+
+  seen
+}
+
+test "at each step of a game, a friend sees the rings that the sender has" {
+  set_time_limit(120s)
+
+  // In the large pile, ring 9 is the twin of ring 3.
+  (code, first, pile_size) = each(("8", 8, 8), ("small-2027", 2, 6), ("large-2027", 9, 12))
+  (sender, friend) = (open_with(code, []), open_tab("/", browser: "friend"))
+  stack(sender, [first])
+  for key in ["f", "l", "h", "h", "h", "l", "l", "t", "h", "o"] {
+    sender.press(key)
+    sent = share(sender)
+    friend.visit("/{sent}")
+    expect rings_in_use(friend, pile_size) == rings_in_use(sender, pile_size)
+    expect share(friend) == sent
+  }
 }
