@@ -348,9 +348,38 @@ pub fn Bench.lay_piece(edit self, wanted: [Ring]) {
 // A bench with just these rings in the urn and the piece, and just those in `flipped` upside down.
 // Returns none if one isn't in the pile, is used twice or doesn't join.
 pub fn Bench.set_out(pile: [Ring], stack: [RingId], board: [RingId], flipped: [RingId]) -> Bench? {
+  claim if result is some(bench) {
+    bench.pile == pile
+      and bench.stack == stack
+      and bench.board == board
+      and every id, ring in pile {
+        bench.rings[id] == if flipped.has(id) { ring.flipped() } else { ring }
+      }
+  }
+
+  // Nothing that a player could have made is refused.
+  claim every made: Bench {
+    if made.pile == pile
+        and made.stack == stack
+        and made.board == board
+        and every id in stack + board { flipped.has(id) == (made.rings[id] != pile[id]) } {
+      result is not none
+    }
+  }
+
   used = stack + board
   for at, id in used {
+    invariant every upper in 0..at {
+      used[upper] < pile.size and every lower in 0..upper { used[lower] != used[upper] }
+    }
+
     if id >= pile.size or used[..at].has(id) { return none }
+  }
+
+  prove every at in 0..board.size {
+    every lower in 0..stack.size {
+      used[lower] != used[stack.size + at] and stack[lower] != board[at]
+    }
   }
 
   rings = with_flipped(pile, flipped)
