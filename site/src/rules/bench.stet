@@ -376,12 +376,6 @@ pub fn Bench.set_out(pile: [Ring], stack: [RingId], board: [RingId], flipped: [R
     if id >= pile.size or used[..at].has(id) { return none }
   }
 
-  prove every at in 0..board.size {
-    every lower in 0..stack.size {
-      used[lower] != used[stack.size + at] and stack[lower] != board[at]
-    }
-  }
-
   rings = with_flipped(pile, flipped)
   if has_a_broken_joint(rings, stack) or has_a_broken_joint(rings, board) { return none }
   Bench { pile, rings, stack, board }

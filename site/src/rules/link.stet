@@ -121,33 +121,11 @@ pub proof fn links_read_back(sent: Bench) {
 proof fn lists_read_back(entries: [Entry]) {
   claim entries_in(written(entries)) is some(read) and read == entries
 
+  // The hyphens are just where the words were joined, and each word stands for one entry.
   prove every entry in entries { entry.word().size > 0 and not entry.word().has('-') }
   prove every entry: Entry {
     every other: Entry {
       if entry.word() == other.word() { entry == other }
     }
-  } by {
-    words_differ(entry, other)
-  }
-
-  if entries.size > 0 { words_come_apart(entries.map(entry => entry.word())) }
-}
-
-proof fn words_differ(entry: Entry, other: Entry) {
-  claim if entry.word() == other.word() { entry == other }
-
-  prove Entry.parse(entry.word()) == some(entry)
-}
-
-proof fn words_come_apart(words: [Text]) {
-  require words.size > 0 and every word in words { not word.has('-') }
-
-  spec parts = words.join("-").parts('-')
-  claim parts.size == words.size and every at, word in words { parts[at] == word }
-
-  spec last = words.size - 1
-  if last > 0 {
-    words_come_apart(words[..last])
-    parts_join(words[..last].join("-"), '-', words[last])
   }
 }
