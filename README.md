@@ -47,12 +47,13 @@ After a change to the potter or the solver, also run `stet run slow/every_pile.s
   can't be read, the puzzle opens as it does from its plain address. Either way, the message says so
   until the next move, hint, pour or puzzle.
 
-The browser keeps your wins, and each puzzle's urn and piece as you left them. There are two limits:
+The browser keeps your wins, and each puzzle's urn and piece as you left them. There are three limits:
 
 - Of fresh piles, it keeps the last 50 wins and the last 50 urns that were set aside, each with its
   piece. A bare wheel with a piece counts as one. Older ones go without a word.
 - Two tabs on the same puzzle each have their own urn and piece. The one that was played last is
   what's saved, even if the other had got further.
+- A link's urn and piece are saved only once you play on from them, and then take the place of yours.
 
 ## The rules
 
@@ -174,6 +175,13 @@ says what the page draws, or that a call ever ends.
 - A puzzle's code, as it's put in the address, reads back as the same puzzle. The next puzzle is
   never the one that's open.
 
+**Links**
+- The two lists that Share writes read back as the sender's rings, by their shelf numbers, in the same
+  order and the same way up. The other rings are as the potter left them. Putting the lists in an
+  address, and taking them out again, is only tested.
+- A link that's read gives just the rings that it lists, each the way up that it says. Like any
+  other urn and piece, they have equal rims at their joints, and no ring twice.
+
 **What's saved**
 - A win is added only for an urn that's fired, under its own puzzle's code. Saving never drops a
   win of one of the twelve urns, nor any win until there are fifty.
@@ -196,6 +204,8 @@ says what the page draws, or that a call ever ends.
 - That an address keeps its puzzle. The tests pin the twelve urns and about a hundred fresh piles of
   each size. slow/every_pile.stet pins them all, and shows that every seed does give a pile.
 - That a link that names no puzzle says so and changes nothing that's saved, for generated links.
+- That pressing Share changes nothing, and that a look at a link leaves the player's own urn saved.
+- That a link is shown if it can't be copied. A stand-in for the clipboard does the refusing.
 - That following hints ends in a win, and flips no ring twice, from generated stacks and
   pieces of set and fresh piles.
 - That each hint for a piece is the one that a model finds by pressing every button. That's tried for
@@ -210,7 +220,7 @@ says what the page draws, or that a call ever ends.
 - That it's the last 50 wins and urns of fresh piles that are kept.
 - Whether a win is called the potter's shape, which is measured for every win of 900 fresh piles.
 - Which sound a jug makes when it meets its line or misses, and that none is made with the sound off.
-- That the largest pile, the board and the dialogs fit screens from 320 pixels wide.
+- That the largest pile, the board, Share and the dialogs fit screens from 320 pixels wide.
 - The rest of the page: its figures and messages, dragging, keys and addresses, and that it hands
   the rules the right urn and jugs.
 
@@ -222,12 +232,12 @@ judged from pictures.
 
 | In site/src/ | What it has |
 |-|-|
-| rules/ | Rings, stacking, the piece, pouring, the puzzles, the solver and what's saved, with no vars or views |
+| rules/ | Rings, stacking, the piece, pouring, the puzzles, the solver, links and what's saved, with no vars or views |
 | pictures/ | The paths and drawings of rings, liquid and finished urns |
 | views/ | The parts of the page, each with its styles |
 | game, pour, hand, progress, sound | The page's state, and what changes it. The urn and its liquid are one `Attempt` |
 
-It uses Stet's look, icons, dialogs, shortcuts, undo history and `extra/sortable/dragging`. It leaves
-`extra/sortable`'s lists, which let any row go anywhere, since a ring may only go on top of the urn or
-under the piece, and is drawn as part of one picture. It leaves toasts, since every message belongs
-under the urn that it's about, and tooltips, since a phone couldn't show them.
+It uses Stet's look, icons, dialogs, toasts, shortcuts, undo history and `extra/sortable/dragging`. It
+leaves `extra/sortable`'s lists, which let any row go anywhere, since a ring may only go on top of the
+urn or under the piece, and is drawn as part of one picture. It leaves tooltips, since a phone couldn't
+show them. The only toast is Share's, since every other message belongs under the urn that it's about.
