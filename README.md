@@ -124,8 +124,9 @@ form leaves no way to say "bare".
 
 ## What's proved
 
-These claims hold for every input. They're in site/src/rules/, apart from the one about colors. None
-says what the page draws, or that a call ever ends.
+These claims hold for every input. Nearly all are in site/src/rules/, the code that decides the game.
+It's only tested that the page gives that code the right rings and jugs, gets an answer, and shows it.
+Below, a *foot* of an urn is any number of its lowest rings.
 
 **Rings and levels**
 - Every joint in an urn has equal rims, no ring is in it twice, and nothing is ever done to a ring
@@ -134,7 +135,8 @@ says what the page draws, or that a call ever ends.
 - A flipped ring holds the same, both in cups and by the formula for its volume. What was under any
   level is then over it, and two flips change nothing.
 - A level inside a ring is the one that the volume formula gives, rounded down to a two-hundredth
-  of the ring's height. That the formula is the volume of the wall that's drawn is only tested.
+  of the ring's height. Sharing the liquid out among an urn's rings is only tested, and so is that
+  the formula is the volume of the wall that's drawn.
 
 **The board**
 - No ring is in both the urn and the piece, or twice in the piece, and the piece's joints have equal
@@ -150,8 +152,8 @@ says what the page draws, or that a call ever ends.
 - If a pile has as many lines as jugs, a winning urn has every painted ring, and meets every line.
 - A jug is tipped only after all those before it have ended on lines. It's judged only when it's
   empty, and is called a miss exactly when it's off a line. The pace of a pour is only tested.
-- Whatever a handler does, an urn that changes is drained and is no longer fired. A move that
-  leaves the urn alone leaves its liquid too.
+- An urn that changes in any way is drained, and is no longer fired. A move that leaves the urn alone
+  leaves its liquid too.
 - An urn is fired only if it wins, and either that very urn was poured or it was opened as one of
   the puzzle's earlier wins. That the page takes those from what's saved is only tested.
 - No two jugs are given the same color. That the colors look different is only tested.
@@ -161,41 +163,49 @@ says what the page draws, or that a call ever ends.
 - The solver finds every way to win that a player could stack, each just once, and nothing else.
   Plain rings over the last line don't make another way. Counting those that a player has found is
   only tested.
-- A hint says to pour exactly when the urn wins. Whatever it adds, flips or takes off, what's left
-  can still win, perhaps by flips, unless the wheel is left bare. Making its move is only tested.
+- A hint says to pour exactly when the urn wins. After any other hint, the wheel is bare or the urn
+  can still win, perhaps by flips or with rings from the piece. What's proved about hints is about the
+  move that's chosen. That it's then made as chosen is only tested.
 - It keeps the tallest foot of the urn that can win, as it stands or with rings flipped in place.
 - It flips only a ring that its button could flip, and that every win from that urn needs flipped.
   No such win needs a lower one flipped.
 - It never takes apart a piece that a win from the urn could keep. A piece that it puts on is the
   player's own, either way up and perhaps with flips, and the urn can then still win. No other kind
   of hint changes the piece.
-- The hint for a piece puts it on whenever a win has it next, and unchanged if that can win. If it
-  adds a ring instead, that's the next ring of a win that keeps the piece. That this hint is given
-  whenever there's a piece and a ring would be added is only tested.
+- A hint that takes account of the piece puts it on whenever a win has it next, and unchanged if that
+  can win. If it adds a ring instead, that's the next ring of a win that keeps the piece. That a hint
+  always takes account of the piece before it adds a ring is only tested.
 - A puzzle's code, as it's put in the address, reads back as the same puzzle. The next puzzle is
   never the one that's open.
 
 **Links**
-- The two lists that Share writes read back as the sender's rings, by their shelf numbers, in the same
-  order and the same way up. The other rings are as the potter left them. Putting the lists in an
-  address, and taking them out again, is only tested.
+- Share's lists for the wheel and the board read back as the sender's rings, in the same order and the
+  same way up, with the shelf's rings as the potter left them. Putting the lists in an address, and
+  taking them out again, is only tested. If both are empty, the link has neither, and a friend sees
+  their own urn.
 - A link that's read gives just the rings that it lists, each the way up that it says. Like any
   other urn and piece, they have equal rims at their joints, and no ring twice.
 
 **What's saved**
+
+These are about saves that the page can read. If it can't read one, even for one bad number, the game
+starts again with no wins or urns, and doesn't say so.
+
 - A win is added only for an urn that's fired, under its own puzzle's code. Saving never drops a
   win of one of the twelve urns, nor any win until there are fifty.
 - A saved urn counts as a win only if it still wins, and always does if it can also be stacked.
 - Playing one puzzle never loses the urn or the piece that was begun in another, unless that's a
-  fresh pile and fifty urns have been set aside. An urn and a piece that a player could have made are
-  opened whole. That the page opens the ones that were saved is only tested.
+  fresh pile and fifty urns have been set aside. This doesn't protect the same puzzle's urn and
+  piece, which a move replaces even if it's made in another tab or from a friend's link.
+- An urn and a piece that a player could have made are opened whole. That the page opens the ones that
+  were saved is only tested.
 - The compiler checks that the page saves only through two functions in progress.stet, and the
   sound's switch. That those two pass each change on to the browser is only tested.
 
 ## What's checked as it runs
 
 - Whenever a puzzle is made, it's checked for rule 5, and that the potter's urn can be stacked from
-  its pile. It's proved that no puzzle gets past those checks, so every puzzle can be won.
+  its pile. It's proved that a puzzle that fails a check is never offered, so every puzzle can be won.
 - Each move is checked to be on the open puzzle's pile, and each step of a pour to be within its jug.
 - Each hint's move is checked to be one that the rules allow.
 
