@@ -41,3 +41,52 @@ None of these breaks SPEC.md or README.md, but each could hurt a player. The wor
    under `measuring-urn.unread`. That took an edit by hand. No way was found for play to cause it.
 6. **The urn's line tags are very small on a small phone.** At 320 by 568, with urn 12 stacked, their
    text is about 7 pixels high.
+
+## 2027-01-09, a second review, at b8adc48
+
+**One bug was found.** This review looked where the first didn't, and its six points still stand open.
+
+### The bug
+
+**On a touch screen, a slow tap to take a ring off puts that ring straight back on.**
+
+- **Input:** Open `?urn=1` on a touch screen, and tap rings 1, 3 and 2. Rest a finger on ring 3's
+  place on the shelf for 0.3 seconds, and lift it without moving. In a test, that's
+  `tab.finger_down("Take off ring 3", 60.0, 40.0)`, `wait(300ms)` and `tab.finger_up()`.
+- **Right answer:** The urn is ring 1 alone, and one Undo brings back all three. README.md says "Click
+  it again to take it off, along with any rings over it", and that Undo takes any move back. A quick
+  tap does just that, and so does a slow click of a mouse.
+- **What it did:** The urn is 1, 3. Ring 2 came off, but the ring that was pressed is still on. One
+  Undo then leaves ring 1 alone, which the player never saw, and it takes a second to get 1, 3, 2
+  back. If the ring is the top one, the tap seems to do nothing.
+
+It happened at every hold that was tried from 260 to 1,200 milliseconds, and at none up to 220. That
+was with Chromium's emulated touch, as no real phone was at hand.
+
+### What was tried
+
+All of it was on the built page, in Chromium. Nothing else went wrong, apart from the points below.
+
+- Touch: slow taps, a cancelled drag, a second finger during a drag, and scrolling from a ring.
+- 1,500 random taps, drags and keys, by finger and by mouse, with keys pressed during drags and pours.
+  Nothing panicked or stuck to the pointer, and a reload after every 60 gave the same urn and piece.
+- 6,000 fresh piles, which have the same rims, cups, lines and jugs on the page as in native code,
+  where slow/every_pile.stet pins them. The slowest opened in 0.12 seconds.
+- Loading a link in the same tab and going Back to the page that the browser had kept, also in the
+  middle of a pour. No win was lost.
+- Saves in both older forms, and a browser that blocks storage, which gives a warning.
+- Keys after the focused button is disabled or gone, dark mode, high contrast, and twelve sizes of
+  touch screen, upright and on their sides.
+
+### For the owner to decide
+
+These go on from the first review's six. The worst is first.
+
+7. **Back can show an urn that's no longer saved.** Take seven hints in urn 12, load
+   `?urn=12&wheel=6f-11` in the same tab, flip ring 4, and go Back. Your seven rings are on the wheel,
+   so they look safe, but a reload leaves the link's two. It's points 1 and 2 together, in one tab.
+8. **In a light high-contrast theme, the cups can hardly be read.** With forced colors, the shelf and
+   the niche turn white, but a plain ring's cups and the piece's figures stay cream. The puzzle can't
+   be reasoned out without them.
+9. **A reload can swap twin rings.** In `?urn=small-250`, stack ring 3 and reload. Ring 2, which is
+   just like it, is in the urn instead. The urn is the same, but the shelf's numbers aren't.
