@@ -1,5 +1,7 @@
-import test_tabs { BrowserTab, css, open_blank_tab, open_tab, wait }
-import ./playing { lift_each, lines, message, open_with, piece_is, stack }
+import test_tabs { BrowserTab, css, open_tab, wait }
+import ./playing {
+  lift_each, lines, message, open_on_touch_screen, open_with, piece_is, share, stack,
+}
 import ./rules/collection
 
 with test_tabs
@@ -71,9 +73,7 @@ test "going back to a smaller pile lets go of a ring" {
 }
 
 test "a finger can tap a ring, or rest on it and drag" {
-  tab = open_blank_tab()
-  tab.add_touch_screen()
-  tab.visit("/")
+  tab = open_on_touch_screen("/")
   tab.tap("Stack ring 1")
   tab.finger_down("Stack ring 2", 60.0, 40.0)
   wait(1s)
@@ -134,10 +134,8 @@ test "rings can be dragged to the board from the shelf or the urn, and the piece
 }
 
 test "on a narrow phone, a finger can lift rings, turn the piece over and drag it to the wheel" {
-  tab = open_blank_tab()
-  tab.add_touch_screen()
+  tab = open_on_touch_screen("/")
   tab.resize(320, 568)
-  tab.visit("/")
   tab.tap("Lift ring 2")
   tab.finger_down("Stack ring 3", 40.0, 25.0)
   wait(1s)
@@ -152,4 +150,30 @@ test "on a narrow phone, a finger can lift rings, turn the piece over and drag i
   expect tab.count(css(".carried .hollow")) == 2 and tab.texts(css(".preview .line-tag")) == ["5"]
   tab.finger_up()
   expect lines(tab) == ["5"] and tab.count(css(".preview, .piece-ring")) == 0
+}
+
+// Presses the middle of the target, and strays by `wobble` pixels before it lifts.
+fn rest_finger(tab: BrowserTab, target: Str, time: Duration, wobble: F64 = 0.0) {
+  box = tab.bounding_box(target)
+  tab.finger_down(target, box.width / 2.0, box.height / 2.0)
+  wait(time)
+  if wobble > 0.0 {
+    tab.finger_move(target, box.width / 2.0 + wobble, box.height / 2.0)
+  }
+
+  tab.finger_up()
+}
+
+test "a slow tap takes a ring off, or stacks it, in one move" {
+  tab = open_on_touch_screen("/?urn=1")
+  for ring in [1, 3, 2] { tab.tap("Stack ring {ring}") }
+  rest_finger(tab, "Take off ring 3", 300ms)
+  expect share(tab) == "?urn=1&wheel=1" and message(tab).starts_with("The urn holds 6 cups.")
+  tab.tap("Undo")
+  expect share(tab) == "?urn=1&wheel=1-3-2" and lines(tab) == ["4", "14"]
+
+  rest_finger(tab, "Take off ring 2", 1s)
+  expect share(tab) == "?urn=1&wheel=1-3" and message(tab).starts_with("The urn holds 12 cups.")
+  rest_finger(tab, "Stack ring 2", 1s)
+  expect share(tab) == "?urn=1&wheel=1-3-2"
 }

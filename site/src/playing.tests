@@ -1,6 +1,6 @@
 // Steps that the page tests share.
 import json
-import test_tabs { BrowserTab, becomes_true, css, open_tab }
+import test_tabs { BrowserTab, becomes_true, css, open_blank_tab, open_tab }
 import ./rules/ring { Ring }
 
 // Opens a puzzle with this urn and piece left in it, and the urn perhaps saved as a win too. The
@@ -18,6 +18,13 @@ pub fn open_with(
   tab.store(:local, "measuring-urn", "\{\"on_wheel\":{saved},\"wins\":{wins}{pieces}}")
   tab.store(:local, "measuring-urn.muted", "true")
   tab.visit("/?urn={code}")
+  tab
+}
+
+pub fn open_on_touch_screen(address: Str, browser: Str = "tab") -> BrowserTab {
+  tab = open_blank_tab(browser: browser)
+  tab.add_touch_screen()
+  tab.visit(address)
   tab
 }
 
