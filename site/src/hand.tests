@@ -177,3 +177,51 @@ test "a slow tap takes a ring off, or stacks it, in one move" {
   rest_finger(tab, "Stack ring 2", 1s)
   expect share(tab) == "?urn=1&wheel=1-3-2"
 }
+
+// What a tap has led to, and what one Undo then leaves.
+fn outcome(tab: BrowserTab) -> List<Text> {
+  var seen: List<Text> = [message(tab), share(tab), "{tab.count(css(".carried"))} carried"]
+  tab.press("ctrl+z")
+  seen + [share(tab), "can undo: {tab.is_enabled("Undo")}"]
+}
+
+test "a finger that rests on anything does what a quick tap does, and that's one move at most" {
+  set_time_limit(120s)
+  target = each(
+    "Stack ring 4",
+    "Stack ring 2",
+    "Take off ring 6",
+    "Return ring 3",
+    "Flip ring 4",
+    "Lift ring 11",
+    css(".slab + g > .stacked-ring"),
+    css(".piece-ring:nth-child(2)"),
+    css(".plank"),
+  )
+
+  sent = "?urn=12&wheel=6f-11&board=9-3-1f"
+  tab = open_on_touch_screen("/{sent}")
+  tab.set_reduced_motion(true)
+  tab.set_frame_rate(4)
+  tab.tap(target)
+  quick = outcome(tab)
+  expect quick[3..] == [sent, "can undo: false"]
+
+  // No finger keeps perfectly still.
+  for (time, wobble) in [(200ms, 0.0), (300ms, 0.0), (5s, 0.0), (1s, 6.0)] {
+    rest_finger(tab, target, time, wobble: wobble)
+    expect outcome(tab) == quick
+  }
+}
+
+test "a finger that carries a ring away and back has dragged it, and the next tap still counts" {
+  tab = open_on_touch_screen("/?urn=1&wheel=1-3")
+  (target, left) = each(("Stack ring 2", "1-3"), ("Take off ring 3", "1"))
+  tab.finger_down(target, 60.0, 40.0)
+  wait(1s)
+  tab.finger_move(css(".stage"), 60.0, 60.0)
+  tab.finger_move(target, 60.0, 40.0)
+  tab.finger_up()
+  each(tab.tap("Lift ring 1"), tab.press_in("Lift ring 1", "enter"))
+  expect share(tab) == "?urn=1&board={left}"
+}

@@ -21,8 +21,8 @@ pub fn open_with(
   tab
 }
 
-pub fn open_on_touch_screen(address: Str, browser: Str = "tab") -> BrowserTab {
-  tab = open_blank_tab(browser: browser)
+pub fn open_on_touch_screen(address: Str) -> BrowserTab {
+  tab = open_blank_tab()
   tab.add_touch_screen()
   tab.visit(address)
   tab
