@@ -20,6 +20,8 @@ After a change to the potter or the solver, also run `stet run slow/every_pile.s
 
 - Click a ring, or drag it to the wheel, to put it on the urn. Click it again to take it off, along
   with any rings over it. The ↑↓ button flips it, and a ring that only fits upside down flips itself.
+- A finger drags a ring by resting on it first. If it lifts without having strayed more than 15 pixels,
+  that's a tap.
 - The round stamps are a ring's rim sizes. The numbers beside it are the cups that it holds, counted
   apart over and under its line. A ring that's in use keeps its place on the shelf, which says where
   it is.
@@ -78,6 +80,7 @@ The browser keeps your wins, and each puzzle's urn and piece as you left them. T
 18. A link from Share shows the rings that the sender had on the wheel and the board, in the same order
     and the same way up.
 19. Pressing Share changes nothing in the game.
+20. One tap makes at most one move, and the same one however long the finger rests.
 
 Where the brief is silent, I decided that plain rings may be left over, that any ring can be the
 lowest, and that a ring has at most one line. So that a player can reason exactly, each ring holds a

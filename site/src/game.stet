@@ -175,10 +175,21 @@ pub fn turn_over() {
 }
 
 // The rings under it in the piece go back too.
-pub fn return_to_shelf(id: RingId) {
+fn return_to_shelf(id: RingId) {
   var next = @bench
   next.return_lowest((@bench.board.find(id) else return) + 1)
   move_to(next)
+}
+
+// What a click or a tap on a ring does, wherever it's drawn.
+pub fn pick(id: RingId) {
+  if @bench.stack.has(id) {
+    take_off(id)
+  } else if @bench.board.has(id) {
+    return_to_shelf(id)
+  } else {
+    add(id)
+  }
 }
 
 pub fn start_over() {

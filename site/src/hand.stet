@@ -11,6 +11,15 @@ pub type Spot = wheel | board | elsewhere
 var pointed_at: RingId? = none
 var is_pointing_at_put_on = false
 var carried_id: RingId? = none
+
+// A finger that rests on a ring lifts it. Until that finger strays, its press is still a tap.
+data Tap { ring: RingId?, x: F64, y: F64 }
+var tap: Tap? = none
+var has_just_dropped = false
+
+// In pixels. Chromium lets a quick tap stray as far.
+const tap_slop = 15.0
+
 pub var carried_over = Spot.elsewhere
 
 pub live drag = dragging.drag<RingId>(
@@ -49,7 +58,16 @@ pub fn point_at(id: RingId?) { @pointed_at = id }
 
 pub fn point_at_put_on(is_pointing: Bool) { @is_pointing_at_put_on = is_pointing }
 
-pub fn press(id: RingId, event: PointerEvent) { @drag.begin(id, event.handle) }
+// The piece can also be picked up by the board around it, where a tap does nothing.
+pub fn press(id: RingId, event: PointerEvent, is_on_ring: Bool = true) {
+  if not @drag.begin(id, event.handle) { return }
+  ring = if is_on_ring { some(id) } else { none }
+  @tap = if event.touch or event.pen {
+    Tap { ring, x: event.client_x, y: event.client_y }
+  } else {
+    none
+  }
+}
 
 fn lift(id: RingId) {
   @carried_id = id
@@ -61,6 +79,10 @@ fn lift(id: RingId) {
 }
 
 fn follow() {
+  if @tap is some(tap) and (@drag.pointer.x - tap.x).hypot(@drag.pointer.y - tap.y) > tap_slop {
+    @tap = none
+  }
+
   tip = page.Rect { x: @drag.pointer.x, y: @drag.pointer.y, width: 1.0, height: 1.0 }
 
   // The board is inside the niche.
@@ -74,7 +96,9 @@ fn follow() {
 }
 
 fn put_down() {
+  @has_just_dropped = true
   id = in_pile(@carried_id.take()) else return
+  if @tap is some(tap) { return game.pick(tap.ring else return) }
   is_in_piece = game.bench.board.has(id)
   match @carried_over {
     :wheel if is_in_piece => game.put_on()
@@ -82,6 +106,14 @@ fn put_down() {
     :board => if not is_in_piece { game.lift(id) }
     :elsewhere => game.take_off(id)
   }
+}
+
+// A browser may or may not follow a long press with a click, which would be a second move.
+task ignore_the_click_after_a_drop {
+  run while @has_just_dropped
+
+  document.on_click(click => if click.detail > 0 { click.stop_propagation() }, capture: true)
+  document.on_pointerdown(_ => @has_just_dropped = false, capture: true)
 }
 
 pub fn let_go() {

@@ -178,11 +178,15 @@ test "a slow tap takes a ring off, or stacks it, in one move" {
   expect share(tab) == "?urn=1&wheel=1-3-2"
 }
 
-// What a tap has led to, and what one Undo then leaves.
-fn outcome(tab: BrowserTab) -> List<Text> {
-  var seen: List<Text> = [message(tab), share(tab), "{tab.count(css(".carried"))} carried"]
+// The urn, the piece and the shelf, with each ring's figures.
+fn rings(tab: BrowserTab) -> List<Text> { tab.texts(css(".stage, .board, .shelf, .carried")) }
+
+// Says what a tap has led to, and checks that one Undo takes all of it back.
+fn undo_tap(tab: BrowserTab, before: [Text]) -> List<Text> {
+  outcome = rings(tab) + [message(tab)]
   tab.press("ctrl+z")
-  seen + [share(tab), "can undo: {tab.is_enabled("Undo")}"]
+  expect rings(tab) == before and tab.is_disabled("Undo")
+  outcome
 }
 
 test "a finger that rests on anything does what a quick tap does, and that's one move at most" {
@@ -199,18 +203,17 @@ test "a finger that rests on anything does what a quick tap does, and that's one
     css(".plank"),
   )
 
-  sent = "?urn=12&wheel=6f-11&board=9-3-1f"
-  tab = open_on_touch_screen("/{sent}")
+  tab = open_on_touch_screen("/?urn=12&wheel=6f-11&board=9-3-1f")
   tab.set_reduced_motion(true)
   tab.set_frame_rate(4)
+  before = rings(tab)
   tab.tap(target)
-  quick = outcome(tab)
-  expect quick[3..] == [sent, "can undo: false"]
+  quick = undo_tap(tab, before)
 
   // No finger keeps perfectly still.
   for (time, wobble) in [(200ms, 0.0), (300ms, 0.0), (5s, 0.0), (1s, 6.0)] {
     rest_finger(tab, target, time, wobble: wobble)
-    expect outcome(tab) == quick
+    expect undo_tap(tab, before) == quick
   }
 }
 

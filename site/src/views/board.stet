@@ -23,7 +23,7 @@ pub view Board() {
       viewBox="-85 -368 225 412"
       preserveAspectRatio="xMidYMax"
       aria-hidden="true"
-      on.pointerdown={hand.press(game.bench.board.first() else return, event)}
+      on.pointerdown={hand.press(game.bench.board.first() else return, event, is_on_ring: false)}
     >
       <rect class="plank" x="-78" y="3" width="211" height="14" rx="3"/>
       if game.piece.is_empty() {
@@ -64,7 +64,11 @@ view Piece() {
         class="piece-ring"
         role="presentation"
         transform="translate(0 {-profile.height(game.piece[..at])})"
-        on.click={game.return_to_shelf(id)}
+        on.click={game.pick(id)}
+        on.pointerdown={
+          event.stop_propagation()
+          hand.press(id, event)
+        }
       >
         <Cutaway ring={game.piece[at]}/>
       </g>

@@ -17,7 +17,7 @@ pub view OpenUrn(zoom: F64) {
       <g
         class="stacked-ring"
         role="presentation"
-        on.click={game.take_off(id)}
+        on.click={game.pick(id)}
         on.pointerdown={hand.press(id, event)}
       >
         <Cutaway ring={game.urn[at]}/>

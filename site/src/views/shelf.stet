@@ -29,15 +29,7 @@ view Place(id: RingId, ring: Ring) {
       on.pointerdown={hand.press(id, event)}
       on.pointerenter={if not event.touch { hand.point_at(id) }}
       on.pointerleave={hand.point_at(none)}
-      on.click={
-        if @is_stacked {
-          game.take_off(id)
-        } else if @is_lifted {
-          game.return_to_shelf(id)
-        } else {
-          game.add(id)
-        }
-      }
+      on.click={game.pick(id)}
     >
       <RingCard
         key={ring}
