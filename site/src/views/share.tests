@@ -7,6 +7,7 @@ import ../rules/collection
 with test_tabs
 
 const welcome = "Here's the urn from the link."
+const warning = "{welcome} Playing on replaces yours. Undo brings yours back."
 const apology = "That link's urn couldn't be read."
 
 test "Share copies the urn, and leaves it and what can be undone as they were" {
@@ -201,6 +202,67 @@ test "a move makes a link's urn the player's, which a reload keeps and Undo give
     tab.reload()
     expect share(tab) == "?urn=3&board=1" and not message(tab).contains("link")
   }
+}
+
+// Takes seven hints in the last urn, and opens a link to its first two rings.
+fn open_link_over_seven_rings() -> BrowserTab {
+  tab = open_with("12", [])
+  for _ in 0..7 { tab.press("h") }
+  expect lines(tab) == ["15", "24", "36", "49", "57"]
+  tab.visit("/?urn=12&wheel=6f-11")
+  tab
+}
+
+const seven_rings = "?urn=12&wheel=6f-11-9-3-1f-2f-10"
+
+test "a flip on the shelf, or one that changes nothing, leaves the player's own urn saved" {
+  tab = open_link_over_seven_rings()
+  tab.click("Flip ring 4")
+  tab.press("f")
+  tab.reload()
+  expect tab.address() == "/?urn=12&wheel=6f-11" and share(tab) == "?urn=12&wheel=6f-11"
+  expect message(tab) == warning
+  tab.visit("/?urn=12")
+  expect share(tab) == seven_rings
+}
+
+test "all of the warning shows on a small phone" {
+  tab = open_link_over_seven_rings()
+  tab.resize(320, 568)
+  (niche, said) = (tab.bounding_box(css(".niche")), tab.bounding_box(css(".message")))
+  expect message(tab) == warning and not tab.overflows_horizontally(css(".message"))
+  expect niche.y <= said.y and said.y + said.height <= niche.y + niche.height
+}
+
+test "stacking a ring on a link's urn replaces the player's own, as the warning says" {
+  tab = open_link_over_seven_rings()
+  stack(tab, [9])
+  expect tab.address() == "/?urn=12" and lines(tab) == ["15"]
+  if each(false, true) {
+    for _ in 0..2 { tab.click("Undo") }
+    expect share(tab) == seven_rings
+  } else {
+    tab.reload()
+    expect share(tab) == "?urn=12&wheel=6f-11-9"
+  }
+}
+
+test "a hint that says to pour leaves the player's own urn saved, and the win replaces it" {
+  tab = open_tab("/?urn=1")
+  stack(tab, [1])
+  tab.visit("/?urn=1&wheel=1")
+  expect message(tab) == welcome
+  tab.visit("/?urn=1&wheel=1-3-2")
+  tab.click("Hint")
+  expect message(tab) == "This urn is right as it stands. Pour!"
+  tab.visit("/?urn=1")
+  expect share(tab) == "?urn=1&wheel=1"
+
+  tab.visit("/?urn=1&wheel=1-3-2")
+  pour_all(tab)
+  expect tab.texts(css(".tally")) == ["1/12"]
+  tab.reload()
+  expect share(tab) == "?urn=1&wheel=1-3-2" and tab.count(css(".fired")) == 1
 }
 
 test "a link's winning urn is fired and kept only once it has been poured" {
