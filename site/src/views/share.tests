@@ -265,6 +265,74 @@ test "a hint that says to pour leaves the player's own urn saved, and the win re
   expect share(tab) == "?urn=1&wheel=1-3-2" and tab.count(css(".fired")) == 1
 }
 
+type Key = f | backspace | l | o | t | h | p
+type GobletRing = Int where 1 <= it <= 4
+type Step = press(Key) | pick(GobletRing) | flip(GobletRing) | lift(GobletRing) | undo | reload
+
+fn take_step(tab: BrowserTab, step: Step) {
+  match step {
+    :press(:p) => if tab.is_enabled("Pour") { pour_all(tab) }
+    :press(key) => tab.press(key.name)
+    :pick(ring) => tab.fire_event(css(".shelf li:nth-child({ring}) .ring"), "click")
+    :flip(ring) => if tab.is_visible("Flip ring {ring}") { tab.click("Flip ring {ring}") }
+    :lift(ring) => tab.click("Lift ring {ring}")
+    :undo => tab.press("ctrl+z")
+    :reload => tab.reload()
+  }
+}
+
+// Ring 4 is the same either way up, and the last of these wins.
+table Sent | lists: Str {
+  urn      | "wheel=2-4"
+  piece    | "board=4"
+  both     | "wheel=3&board=1"
+  win      | "wheel=2-4-1-3"
+}
+
+test "whatever is pressed, the player's own urn is replaced just when the link's changes or wins" (
+  sent: Sent,
+  steps: [Step; 3],
+) {
+  set_time_limit(6m)
+  tab = open_own_urn()
+  kept = tab.stored(:local, "measuring-urn")
+  address = "?urn=3&{sent.lists}"
+  tab.visit("/{address}")
+  for step in steps {
+    take_step(tab, step)
+    shown = share(tab)
+    if shown != address or tab.count(css(".fired")) == 1 {
+      expect tab.address() == "/?urn=3"
+      tab.reload()
+      expect share(tab) == shown
+      return
+    }
+
+    expect tab.address() == "/{address}" and tab.stored(:local, "measuring-urn") == kept
+  }
+}
+
+test "a link warns just when it shows something else in place of the player's own rings" {
+  tab = open_tab("/?urn=small-250")
+  tab.click("Turn the sound off")
+
+  // In this pile, ring 3 is the twin of ring 2.
+  (buttons, sent, said): (List<Str>, Str, Str) = each(
+    ([], "wheel=2", welcome),
+    (["Stack ring 3"], "wheel=3", welcome),
+    (["Stack ring 3"], "wheel=2", welcome),
+    (["Stack ring 2", "Lift ring 1"], "wheel=2&board=1", welcome),
+    (["Stack ring 2", "Lift ring 1"], "wheel=2", warning),
+    (["Stack ring 2"], "wheel=2&board=1", warning),
+    (["Stack ring 2"], "board=2", warning),
+    (["Lift ring 1"], "wheel=2", warning),
+  )
+
+  for button in buttons { tab.fire_event(button, "click") }
+  tab.visit("/?urn=small-250&{sent}")
+  expect message(tab) == said
+}
+
 test "a link's winning urn is fired and kept only once it has been poured" {
   tab = open_tab("/?urn=1&wheel=1-3-2")
   tab.reload()
