@@ -47,7 +47,8 @@ After a change to the potter or the solver, also run `stet run slow/every_pile.s
   it's empty. An `f` marks a ring that's upside down from how the potter left it.
 - Opening it sets out that urn and piece, with the other rings as the potter left them. If either list
   can't be read, the puzzle opens as it does from its plain address. Either way, the message says so
-  until the next move, hint, pour or puzzle.
+  until the next move, hint, pour or puzzle. If you had rings on the wheel or the board there, and the
+  link shows something else, it also warns that playing on replaces yours.
 
 The browser keeps your wins, and each puzzle's urn and piece as you left them. There are three limits:
 
@@ -55,7 +56,7 @@ The browser keeps your wins, and each puzzle's urn and piece as you left them. T
   piece. A bare wheel with a piece counts as one. Older ones go without a word.
 - Two tabs on the same puzzle each have their own urn and piece. The one that was played last is
   what's saved, even if the other had got further.
-- A link's urn and piece are saved only once you play on from them, and then take the place of yours.
+- A link's urn and piece take the place of yours once you change either of them, or win with that urn.
 
 ## The rules
 
@@ -81,6 +82,7 @@ The browser keeps your wins, and each puzzle's urn and piece as you left them. T
     and the same way up.
 19. Pressing Share changes nothing in the game.
 20. One tap makes at most one move, and the same one however long the finger rests.
+21. Your own urn and piece stay saved until you change a link's urn or piece, or win with it.
 
 Where the brief is silent, I decided that plain rings may be left over, that any ring can be the
 lowest, and that a ring has at most one line. So that a player can reason exactly, each ring holds a
@@ -115,9 +117,10 @@ About links, I decided that:
 
 - A link can't be read if it has a ring twice, or a joint whose rims differ, since rules 1 and 14
   always hold. No ring is flipped to make it fit. Nor is `01`, `+1` or `1F` read as a ring.
-- Looking at a link doesn't cost you your own urn and piece in that puzzle. They stay saved, and the
-  link stays in the address, until you make a move, take a hint or win with the link's urn. Undo goes
-  back to yours even then, until you reload or open another puzzle.
+- The link stays in the address for as long as your own urn and piece stay saved. A flip on the shelf, a
+  move that changes nothing, a hint to pour and a pour that misses all leave both. Even once yours are
+  replaced, Undo goes back to them, until you reload or open another puzzle.
+- A link doesn't show "something else" if it only swaps a ring for one that's just like it.
 - A link's urn isn't a win until you've poured it.
 - "Link copied." is a toast, so that the message under the urn stays as it was.
 

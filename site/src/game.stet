@@ -88,9 +88,12 @@ fn show_linked_urn() {
 
   has_begun = not (@urn.is_empty() and @piece.is_empty())
   if has_begun and linked != @bench { @history.record(@bench) }
+  @notice = words.linked_urn(has_begun and changes_urn_or_piece(linked))
   @current.rearrange(linked)
-  @notice = "Here's the urn from the link."
 }
+
+// Rings that are just alike count as the same, as they do in what's saved.
+fn changes_urn_or_piece(next: Bench) -> Bool { next.urn() != @urn or next.piece() != @piece }
 
 // Any link has to leave the address, or a reload would put its urn back in place of this one.
 fn keep_urn() {
@@ -99,10 +102,11 @@ fn keep_urn() {
 }
 
 fn show(take next: Bench) {
+  is_only_looking = @has_linked_urn and not changes_urn_or_piece(next)
   @notice = none
   @current.rearrange(next)
   if @current.phase == :dry { stop_pouring() }
-  keep_urn()
+  if not is_only_looking { keep_urn() }
 }
 
 fn move_to(take next: Bench) {

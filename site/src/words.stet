@@ -106,6 +106,12 @@ pub fn win(is_potters_shape: Bool, found: Int, ways: Int) -> Text {
 
 pub fn broken_link(opened: Str) -> Text { "That link doesn't name a puzzle, so here is {opened}." }
 
+pub fn linked_urn(would_replace_own: Bool) -> Text {
+  welcome = "Here's the urn from the link."
+  if not would_replace_own { return welcome }
+  "{welcome} Playing on replaces yours. Undo brings yours back."
+}
+
 pub fn hint(given: Hint, stacked: Int) -> Text {
   match given {
     :pour => "This urn is right as it stands. Pour!"

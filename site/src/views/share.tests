@@ -156,7 +156,7 @@ test "a link with no urn that can be read leaves the player's own on the wheel" 
 
 test "the word about a link's urn stays until a move, a hint, a pour or another puzzle" {
   tab = open_with("1", collection.numbered(1).design[..1])
-  (list, said) = each(("2", welcome), ("x", apology))
+  (list, said) = each(("2", warning), ("x", apology))
   tab.visit("/?urn=1&wheel={list}")
   for button in ["Share", "Cabinet", "Close"] { tab.click(button) }
   wait(1m)
@@ -176,7 +176,7 @@ test "a link shows just its own rings, and a look at them or a missed pour costs
   for sent in ["?urn=3&board=1", "?urn=3&wheel=1"] {
     tab.visit("/{sent}")
     tab.reload()
-    expect share(tab) == sent and message(tab) == welcome
+    expect share(tab) == sent and message(tab) == warning
   }
 
   pour_all(tab)
@@ -316,11 +316,12 @@ test "a link warns just when it shows something else in place of the player's ow
   tab = open_tab("/?urn=small-250")
   tab.click("Turn the sound off")
 
-  // In this pile, ring 3 is the twin of ring 2.
+  // In this pile, ring 3 is just like ring 2, but lies the other way up.
   (buttons, sent, said): (List<Str>, Str, Str) = each(
     ([], "wheel=2", welcome),
     (["Stack ring 3"], "wheel=3", welcome),
-    (["Stack ring 3"], "wheel=2", welcome),
+    (["Stack ring 3"], "wheel=2f", welcome),
+    (["Stack ring 3"], "wheel=2", warning),
     (["Stack ring 2", "Lift ring 1"], "wheel=2&board=1", welcome),
     (["Stack ring 2", "Lift ring 1"], "wheel=2", warning),
     (["Stack ring 2"], "wheel=2&board=1", warning),
