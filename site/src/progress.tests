@@ -1,6 +1,6 @@
 import json
-import test_tabs { css, open_tab, wait }
-import ./playing { figures, lift_each, lines, message, open_with, piece_is, pour_all, stack }
+import test_tabs { BrowserTab, css, open_tab, wait }
+import ./playing { figures, lift_each, lines, message, open_with, piece_is, pour_all, share, stack }
 import ./rules/collection
 import ./rules/records { SavedUrn }
 
@@ -251,6 +251,47 @@ test "the game can be played when what's saved is unreadable, or nothing can be 
   stack(tab, [1, 3, 2])
   pour_all(tab)
   expect tab.count(css(".fired")) == 1
+}
+
+const warning = "Some of what was saved couldn't be read."
+
+test "a damaged urn is dropped alone, and the page says so once" {
+  tab = open_tab("/?urn=1")
+  stack(tab, [1, 3, 2])
+  pour_all(tab)
+  tab.visit("/?urn=3")
+  stack(tab, [2, 4])
+  usual = message(tab)
+  tab.visit("/?urn=2")
+  stack(tab, [2])
+  damage(tab, `"cups":9`, `"cups":21`)
+  tab.reload()
+  expect tab.texts(css("h2")) == ["The Honey Pot"] and tab.count(css(".stacked-ring")) == 0
+  expect tab.texts(css(".tally")) == ["1/12"] and message(tab) == warning
+
+  tab.click("Cabinet")
+  tab.click(css(".cabinet li:nth-child(3) a"))
+  for _ in 0..2 {
+    expect share(tab) == "?urn=3&wheel=2-4" and lines(tab) == ["3"] and message(tab) == usual
+    tab.reload()
+  }
+}
+
+// Changes the one place in what's saved that has this text, while the page isn't listening.
+fn damage(tab: BrowserTab, whole: Str, damaged: Str) {
+  kept = tab.stored(:local, "measuring-urn") else ""
+  expect kept.split_text(whole).list().size == 2
+  tab.store(:local, "measuring-urn", kept.replace(whole, damaged), is_heard: false)
+}
+
+test "a save that can't be read at all starts the game again, and the page says so" {
+  tab = open_with("1", collection.numbered(1).design, has_won: true)
+  broken_link = "That link doesn't name a puzzle, so here is The Beaker."
+  (kept, said) = each<(Text?, Text)>(("\{", "{broken_link} {warning}"), (none, broken_link))
+  tab.store(:local, "measuring-urn", kept)
+  tab.visit("/?urn=13")
+  expect tab.texts(css("h2")) == ["The Beaker"] and tab.count(css(".stacked-ring, .fired")) == 0
+  expect tab.texts(css(".tally")) == ["0/12"] and message(tab) == said
 }
 
 test "an unexpected shape wins too, and each way is counted once" {
