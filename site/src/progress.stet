@@ -5,7 +5,7 @@ import ./rules/choice { Choice }
 import ./rules/records { Progress }
 import ./rules/ring { Ring }
 
-live saved = storage.slot("measuring-urn", Progress())
+live saved = storage.slot("measuring-urn", Progress(), from_text: records.read)
 
 pub fn last_played() -> Choice? { choice.parse((try @saved.value.on_wheel).code) }
 

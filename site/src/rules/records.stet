@@ -42,6 +42,8 @@ const most_fresh_set_aside = 50
 
 pub fn Progress.new() -> Progress { Progress {} }
 
+pub fn read(text: Str) -> Progress? { json.try_decode<Progress>(text) }
+
 fn urn_of(attempt: Attempt) -> SavedUrn {
   claim result.code == attempt.chosen.code() and result.rings == attempt.bench.urn()
 
