@@ -58,6 +58,10 @@ The browser keeps your wins, and each puzzle's urn and piece as you left them. T
   what's saved, even if the other had got further.
 - A link's urn and piece take the place of yours once you change either of them, or win with that urn.
 
+A saved urn, piece or win that can't be read is dropped alone. If the save as a whole can't be read,
+the game starts again. Either way the message says so, after any word about a link, until the next
+move, hint, pour or puzzle. The damaged text is left in the browser, under `measuring-urn.unread`.
+
 ## The rules
 
 1. Rings join only where their whole-number rims are equal.
@@ -83,6 +87,7 @@ The browser keeps your wins, and each puzzle's urn and piece as you left them. T
 19. Pressing Share changes nothing in the game.
 20. One tap makes at most one move, and the same one however long the finger rests.
 21. Your own urn and piece stay saved until you change a link's urn or piece, or win with it.
+22. Damage to one saved urn, piece or win never costs you another.
 
 Where the brief is silent, I decided that plain rings may be left over, that any ring can be the
 lowest, and that a ring has at most one line. So that a player can reason exactly, each ring holds a
@@ -123,6 +128,16 @@ About links, I decided that:
 - A link doesn't show "something else" if it only swaps a ring for one that's just like it.
 - A link's urn isn't a win until you've poured it.
 - "Link copied." is a toast, so that the message under the urn stays as it was.
+
+About damaged saves, I decided that:
+
+- An entry whose code names no puzzle can't be read. If two urns or two pieces have the same code, the
+  one that can be made from that puzzle's pile is kept. If both can, there's no telling which is
+  damaged, so the later is kept. That's an exception to rule 22.
+- A piece whose urn is dropped stands beside a bare wheel, even in a puzzle that has been won.
+- A number that's changed to one that a ring could have can still be read, so there's no warning. That
+  urn or piece is set out only as far as the pile allows, and that win counts only if it still wins.
+  If an urn's ring becomes another of the pile, it can take that ring from the piece.
 
 One question is open. With a bare wheel and an empty board, Share's link is the plain address, so a
 friend who has played that puzzle sees their own urn. That's an exception to rule 18, but the link's

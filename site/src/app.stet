@@ -19,7 +19,12 @@ import ./views/shelf { Shelf }
 import ./views/stage { Stage }
 
 // No handler can save a win in any way but the one that rules/records.stet makes its claims about.
-claim never uses Storage.set except [progress.keep_win, progress.keep_on_wheel, sound.toggle]
+claim never uses Storage.set except [
+  progress.keep_win,
+  progress.keep_on_wheel,
+  progress.drop_damage,
+  sound.toggle,
+]
 
 with sound.Speaker = sound.WebAudio {}
 with share.Copier = share.BrowserCopier {}

@@ -28,7 +28,8 @@ pub var next_seed: Seed = 0
 live ways = solver.winning_urns(Bench(@puzzle.pile), @puzzle.jugs).size
 live ways_found = solver.count_ways(progress.wins(@chosen) + [@urn])
 
-// Why the last move was refused, what a hint did, or what a link brought. The next move clears it.
+// Why the last move was refused, what a hint did, what a link brought, or that the save is damaged.
+// The next move clears it.
 var notice: Text? = none
 
 pub live message: Text = @notice else match pour.phase {
@@ -49,6 +50,7 @@ task follow_address {
   // That's only ever make_address_plain's doing, so its puzzle is open already.
   if router.arrival == :replaced { return }
 
+  was_damaged = progress.drop_damage()
   code = router.query("urn") else ""
   if choice.parse(code) is some(asked) {
     open(asked)
@@ -58,7 +60,11 @@ task follow_address {
     if not code.is_empty() { @notice = words.broken_link(@puzzle.name) }
     make_address_plain()
   }
+
+  if was_damaged { warn_of_damage() }
 }
+
+pub fn warn_of_damage() { @notice = words.with_damage_warning(@notice) }
 
 fn make_address_plain() { router.replace("?urn={@chosen.code()}") }
 

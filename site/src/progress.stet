@@ -1,11 +1,34 @@
 // What the browser keeps between visits. rules/records.stet says how that may change.
+import json
 import storage
+import ./game
 import ./rules/attempt { Attempt }
 import ./rules/choice { Choice }
 import ./rules/records { Progress }
 import ./rules/ring { Ring }
 
-live saved = storage.slot("measuring-urn", Progress(), from_text: records.read)
+const storage_key = "measuring-urn"
+
+live saved = storage.slot(
+  storage_key,
+  Progress(),
+  from_text: records.read,
+  on.outside_change: if damaged_text() is not none { game.warn_of_damage() },
+)
+
+fn damaged_text() -> Text? {
+  text = try Storage.get(:local, storage_key)
+  if records.is_damaged(text) { text } else { none }
+}
+
+// Returns whether there was any. This goes around the slot, which won't write a value that it
+// already has. The old text is kept where the slot keeps one that it can't read.
+pub fn drop_damage() -> Bool {
+  text = damaged_text() else return false
+  _ = Storage.set(:local, "{storage_key}.unread", text)
+  _ = Storage.set(:local, storage_key, json.encode(records.read(text) else Progress()))
+  true
+}
 
 pub fn last_played() -> Choice? { choice.parse((try @saved.value.on_wheel).code) }
 

@@ -268,6 +268,7 @@ test "a damaged urn is dropped alone, and the page says so once" {
   tab.reload()
   expect tab.texts(css("h2")) == ["The Honey Pot"] and tab.count(css(".stacked-ring")) == 0
   expect tab.texts(css(".tally")) == ["1/12"] and message(tab) == warning
+  expect (tab.stored(:local, "measuring-urn.unread") else "").contains(`"cups":21`)
 
   tab.click("Cabinet")
   tab.click(css(".cabinet li:nth-child(3) a"))
@@ -292,6 +293,63 @@ test "a save that can't be read at all starts the game again, and the page says 
   tab.visit("/?urn=13")
   expect tab.texts(css("h2")) == ["The Beaker"] and tab.count(css(".stacked-ring, .fired")) == 0
   expect tab.texts(css(".tally")) == ["0/12"] and message(tab) == said
+}
+
+// The Olive Jar has been won, and then had its top ring lifted to the board and two rings taken
+// off.
+fn open_olive_jar() -> BrowserTab {
+  tab = open_with("4", collection.numbered(4).design, has_won: true)
+  for key in ["l", "backspace", "backspace"] { tab.press(key) }
+  tab
+}
+
+test "of one puzzle's urn, piece and win, only the one that's damaged goes" {
+  tab = open_olive_jar()
+  is_set_aside = each(false, true)
+  if is_set_aside { tab.visit("/?urn=1") }
+  urn = if is_set_aside { `"set_aside":{"4":[` } else { `"on_wheel":{"code":"4","rings":[` }
+  (start, left, tally) = each(
+    (urn, "board=5", "1/12"),
+    (`"pieces":{"4":[`, "wheel=2f", "1/12"),
+    (`"wins":[{"code":"4","rings":[`, "wheel=2f&board=5", "0/12"),
+  )
+
+  damage(tab, start, "{start}0,")
+  tab.visit(if is_set_aside { "/?urn=4" } else { "/" })
+  expect message(tab) == warning
+  for _ in 0..2 {
+    expect share(tab) == "?urn=4&{left}" and tab.texts(css(".tally")) == [tally]
+    tab.reload()
+    expect not message(tab).contains(warning)
+  }
+}
+
+test "the warning follows any word about a link, until a move, a hint, a pour or another puzzle" {
+  tab = open_olive_jar()
+  damage(tab, `"wins":[`, `"wins":[0,`)
+  (list, said) = each(
+    ("2f&board=5", "Here's the urn from the link."),
+    ("x", "That link's urn couldn't be read."),
+  )
+  tab.visit("/?urn=4&wheel={list}")
+  for button in ["Share", "Cabinet", "Close"] { tab.click(button) }
+  wait(1m)
+  expect message(tab) == "{said} {warning}"
+
+  each(tab.press("f"), tab.press("h"), tab.press("p"), {
+    tab.click("Cabinet")
+    tab.click(css(".cabinet li:nth-child(2) a"))
+  })
+
+  expect not message(tab).contains(warning)
+}
+
+test "damage that's done while the page is open is reported before a move can drop it" {
+  tab = open_olive_jar()
+  for kept in [`{"wins":[0]}`, "\{"] {
+    tab.store(:local, "measuring-urn", kept)
+    expect message(tab) == warning
+  }
 }
 
 test "an unexpected shape wins too, and each way is counted once" {

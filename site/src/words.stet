@@ -112,6 +112,12 @@ pub fn linked_urn(would_replace_own: Bool) -> Text {
   "{welcome} Playing on replaces yours. Undo brings yours back."
 }
 
+pub fn with_damage_warning(notice: Text?) -> Text {
+  warning = "Some of what was saved couldn't be read."
+  said = notice else return warning
+  if said.ends_with(warning) { said } else { "{said} {warning}" }
+}
+
 pub fn hint(given: Hint, stacked: Int) -> Text {
   match given {
     :pour => "This urn is right as it stands. Pour!"

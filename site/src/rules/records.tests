@@ -183,6 +183,56 @@ fn damaged(progress: Progress, entry: Entry, damage: Damage) -> Text {
   tree.json()
 }
 
+// A few rings are in two piles. Under the other's code, they're just what play could have saved.
+fn could_pass_for(entry: Entry, number: Int) -> Bool {
+  pile = collection.numbered(collection.UrnNumber.of(number) else return false).pile
+  entry.kind != :win
+    and not entry.rings.is_empty()
+    and entry.rings.all(ring => pile.has(ring) or pile.has(ring.flipped()))
+}
+
+test "an urn whose code has become another's gives way to the one that's from that pile" {
+  (own, stray) = (collection.numbered(3).design[..1].list(), collection.numbered(2).design)
+  (first, second) = each<(List<Ring>, List<Ring>)>((own, stray), (stray, own), (own, []), ([], own))
+  text = each(
+    json.fill(`{"set_aside": {"3": ?}, "on_wheel": {"code": "3", "rings": ?}}`, first, second),
+    "\{\"set_aside\":\{\"3\":{json.encode(first)},\"3\":{json.encode(second)}}}",
+  )
+
+  expect read(text)?.urn_left_in("3") == some(own) and is_damaged(text)
+}
+
+test "what play has saved is read back whole, and isn't called damaged" (visits: [Visit; 5]) {
+  progress = after_visits(visits)
+  text = json.encode(progress)
+  expect json.encode(read(text)) == text and not is_damaged(text)
+}
+
+test "a save is damaged if it isn't an object, or has a part or a code that can't be read" {
+  ring = json.encode(collection.numbered(1).design[0])
+  expect is_damaged(
+    each(
+      "",
+      "[]",
+      "null",
+      `{"wins":7}`,
+      `{"wins":[null]}`,
+      `{"wins":[{"code":"13","rings":[]}]}`,
+      `{"wins":[{"code":"1"}]}`,
+      `{"on_wheel":{"code":"01","rings":[]}}`,
+      `{"on_wheel":{"code":"1","rings":null}}`,
+      `{"set_aside":[]}`,
+      `{"set_aside":{"1":null}}`,
+      "\{\"set_aside\":\{\"1\":[],\"1\":[{ring}]}}",
+      "\{\"pieces\":\{\"1\":[{ring}]}}",
+    )
+  )
+}
+
+test "a save from before there was a board, or urns set aside, isn't called damaged" {
+  expect not is_damaged(each("\{}", `{"wins":[]}`, `{"on_wheel":null,"set_aside":{},"wins":[]}`))
+}
+
 test "damage to any one urn, piece or win leaves all the others" (
   visits: [Visit; 5],
   damage: Damage,
@@ -190,6 +240,7 @@ test "damage to any one urn, piece or win leaves all the others" (
   progress = after_visits(visits)
   all = entries(progress)
   for entry in all {
+    if damage is :its_code(number) and could_pass_for(entry, number) { continue }
     left = read(damaged(progress, entry, damage)) else panic("all of it was lost")
     for other in all {
       if other != entry { expect is_kept(other, left) }
