@@ -3,13 +3,7 @@
 // start read_pixels.mjs, leaves them out.
 import test_tabs { BrowserTab, becomes_true, browser_only, css, open_tab, wait }
 import ../playing { lift_each, message, pour_all, stack }
-import ./reading { Point, nth }
-
-data Pixel { r: Int, g: Int, b: Int }
-
-port Screenshots {
-  pixels(name: Str, points: [Point]) -> List<Pixel>
-}
+import ./pixels { Pixel, Screenshots, pixels_in }
 
 with test_tabs
 with Screenshots = process("read_pixels.mjs")
@@ -40,14 +34,7 @@ fn colors_of(tab: BrowserTab, selector: Str, picture: Str) -> List<List<Color>> 
 // For each element, a grid of pixels from all over its box.
 fn pixels_of(tab: BrowserTab, selector: Str, picture: Str) -> List<List<Pixel>> {
   tab.screenshot(picture)
-  tab.bounding_boxes(css(selector)).map(box => {
-    grid = List.filled_by(400, at => Point {
-      x: box.x + box.width * (F64(at % 20) + 0.5) / 20.0,
-      y: box.y + box.height * (F64(at / 20) + 0.5) / 20.0,
-    })
-
-    Screenshots.pixels(picture, grid)
-  })
+  tab.bounding_boxes(css(selector)).map(box => pixels_in(box, picture))
 }
 
 test "the lower band is honey and the upper is wine, as the wine is poured and as the urn turns" {

@@ -1,5 +1,5 @@
 #!/usr/bin/env node
-// Answers the Screenshots port of colors.tests, since a test can't open a file itself. Each call and
+// Answers the Screenshots port of pixels.tests, since a test can't open a file itself. Each call and
 // each answer is a line of JSON (`stet doc TESTS.port`).
 import { readFileSync } from "node:fs";
 import { createInterface } from "node:readline";
@@ -43,7 +43,12 @@ function pixels(name, points) {
   return points.map(({ x, y }) => pixel(Math.floor(x), Math.floor(y)));
 }
 
+const answers = {
+  "Screenshots.pixels": pixels,
+  "Screenshots.is_high_contrast": () => "HIGH_CONTRAST" in process.env,
+};
+
 for await (const line of createInterface({ input: process.stdin })) {
   const call = JSON.parse(line);
-  console.log(JSON.stringify({ ok: call.reset ? null : pixels(...call.args) }));
+  console.log(JSON.stringify({ ok: call.reset ? null : answers[call.op](...call.args) }));
 }
