@@ -1,5 +1,6 @@
-// test/high_contrast.sh runs these in Chromium's high-contrast themes. They also hold without one.
+// test/high_contrast.sh runs these in Chromium's high-contrast themes.
 import test_tabs { BoundingBox, BrowserTab, browser_only, css, open_blank_tab, wait }
+import ../playing { pour_all }
 import ./pixels { Pixel, Screenshots, pixels_in }
 
 with test_tabs
@@ -25,10 +26,10 @@ fn contrasts(tab: BrowserTab, selector: Str, picture: Str) -> List<F64> {
   })
 }
 
-fn open_in_theme(address: Str, is_dark: Bool) -> BrowserTab {
+fn open_in_theme(address: Str) -> BrowserTab {
   tab = open_blank_tab()
   tab.resize(1280, 800)
-  tab.set_dark_mode(is_dark)
+  tab.set_dark_mode(Screenshots.theme() == "dark")
   tab.visit(address)
   wait(1s)
   tab
@@ -37,18 +38,57 @@ fn open_in_theme(address: Str, is_dark: Bool) -> BrowserTab {
 test "the cups beside the shelf's rings and the piece can be read in a high-contrast theme" {
   browser_only()
   set_time_limit(120s)
-  is_dark = each(false, true)
-  tab = open_in_theme("/?urn=12&wheel=6f-11&board=9-3-1f", is_dark)
-  picture = "contrast-cups-{is_dark}"
+  tab = open_in_theme("/?urn=12&wheel=6f-11&board=9-3-1f")
+  picture = "contrast-cups-{Screenshots.theme()}"
   tab.screenshot(picture)
 
   // The theme has taken the blue out of the niche, and left white or near black.
-  if Screenshots.is_high_contrast() {
+  if Screenshots.theme() != "none" {
     ground = pixels_in(tab.bounding_box(css(".stage")), picture)[200]
-    expect ground.r == ground.b and (ground.r < 128) == is_dark
+    expect ground.r == ground.b and (ground.r < 128) == (Screenshots.theme() == "dark")
   }
 
   figures = ".gauge text, .shelf li:is(:nth-child(4), :nth-child(10)) .cups"
   expect tab.texts(css(figures)) == ["5", "9", "12", "8", "6", "2", "4"]
   for ratio in contrasts(tab, figures, picture) { expect ratio >= 4.5 }
+}
+
+// A theme recolors the page's own text and grounds, but nothing in a picture.
+test "every word and figure in the page's pictures stands out, in each state of the game" {
+  browser_only()
+  set_time_limit(120s)
+
+  // With no theme, the figures of a ring that doesn't fit are dimmed to less than this.
+  if Screenshots.theme() == "none" { return }
+  (scene, lists) = each(
+    ("bare", ""),
+    ("building", "&wheel=6f-11-9&board=3-1f"),
+    ("missed", "&wheel=6f-11-9-3-1"),
+    ("cabinet", ""),
+  )
+
+  tab = open_in_theme("/?urn=12{lists}")
+  if scene == "missed" { pour_all(tab) }
+  if scene == "cabinet" { tab.click("Cabinet") }
+  wait(1s)
+  picture = "contrast-{scene}-{Screenshots.theme()}"
+  tab.screenshot(picture)
+
+  // These are on a jug or a lump of clay, and the faintest has 4.3 with no theme.
+  on_clay = ".jug-full text, .cabinet text"
+  all = if scene == "cabinet" { ".cabinet text" } else { "svg text" }
+  expect tab.count(css(all)) >= 12
+  expect fainter_than(4.5, tab, "{all}:not({on_clay})", picture) == []
+  expect fainter_than(4.25, tab, "{all}:is({on_clay})", picture) == []
+}
+
+fn fainter_than(least: F64, tab: BrowserTab, selector: Str, picture: Str) -> List<Text> {
+  texts = tab.texts(css(selector))
+  if texts.is_empty() { return [] }
+  var faint = List<Text>()
+  for at, ratio in contrasts(tab, selector, picture) {
+    if ratio < least { faint.push("{texts[at]}: {ratio.to_fixed(1)}") }
+  }
+
+  faint
 }

@@ -6,7 +6,9 @@ pub data Pixel { r: Int, g: Int, b: Int }
 
 pub port Screenshots {
   pixels(name: Str, points: [Point]) -> List<Pixel>
-  is_high_contrast() -> Bool
+
+  // The high-contrast theme that Chromium was started with: "light", "dark" or "none".
+  theme() -> Text
 }
 
 // A grid of pixels from all over a box, in a picture that's in tmp/screenshots.

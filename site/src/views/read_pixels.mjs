@@ -45,7 +45,7 @@ function pixels(name, points) {
 
 const answers = {
   "Screenshots.pixels": pixels,
-  "Screenshots.is_high_contrast": () => "HIGH_CONTRAST" in process.env,
+  "Screenshots.theme": () => process.env.HIGH_CONTRAST ?? "none",
 };
 
 for await (const line of createInterface({ input: process.stdin })) {
