@@ -88,6 +88,8 @@ move, hint, pour or puzzle. The damaged text is left in the browser, under `meas
 20. One tap makes at most one move, and the same one however long the finger rests.
 21. Your own urn and piece stay saved until you change a link's urn or piece, or win with it.
 22. Damage to one saved urn, piece or win never costs you another.
+23. In a high-contrast theme, each figure stands out from its ground by 4.5 to 1, or as well as it does
+    without the theme.
 
 Where the brief is silent, I decided that plain rings may be left over, that any ring can be the
 lowest, and that a ring has at most one line. So that a player can reason exactly, each ring holds a

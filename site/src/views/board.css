@@ -53,3 +53,8 @@ svg { width: 100%; height: 100%; user-select: none; -webkit-touch-callout: none 
   .board { gap: 0.1rem; height: 100%; padding: 0.2rem 0 0.25rem; border-radius: 0 }
   .gauge text { font-size: 31px }
 }
+
+@media (forced-colors: active) {
+  .invitation, .gauge text { fill: CanvasText }
+  .gauge path { stroke: CanvasText }
+}

@@ -12,3 +12,8 @@ text { fill: var(--cream); font-family: var(--font-heading); font-size: 29px }
 .line { stroke: var(--cobalt); stroke-width: 5 }
 .level rect { fill: var(--cobalt); stroke: var(--pale-cobalt) }
 .level text { fill: #fff; font-family: var(--font-sans); font-size: 19px; font-weight: 700 }
+
+@media (forced-colors: active) {
+  text, .levels { fill: CanvasText }
+  .chalk { stroke: CanvasText }
+}

@@ -33,3 +33,7 @@ text { fill: #26140a; font-size: 25px; font-weight: 700 }
   text { font-size: 32px }
   .stop { gap: 0.1em; padding: 0 0.25em; font-size: 0.8rem }
 }
+
+@media (forced-colors: active) {
+  :is(.jug-tipped, .jug-met, .jug-missed) text { fill: CanvasText }
+}

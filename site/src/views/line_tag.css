@@ -4,3 +4,7 @@
 .line-tag.met rect { fill: var(--met); stroke: #b9f0cf }
 .line-tag.met path { stroke: #b9f0cf }
 .drowned-line { stroke: #fff; stroke-width: 2; stroke-dasharray: 7 6; pointer-events: none }
+
+@media (forced-colors: active) {
+  .line-tag path, .line-tag.met path { stroke: CanvasText }
+}

@@ -92,3 +92,9 @@ li:nth-child(3n + 1)::after {
   .flip { left: 0.1rem }
   .lift { right: 0.1rem; width: 1.9rem; font-size: 0.72rem }
 }
+
+/* A high-contrast theme replaces the shelf's color, but leaves those in a picture. */
+@media (forced-colors: active) {
+  .cups, .split .cups, .unit { fill: CanvasText }
+  .split path { stroke: CanvasText }
+}
