@@ -1,5 +1,5 @@
-import test_tabs { css, wait }
-import ../playing { message, open_with, pour_all }
+import test_tabs { BoundingBox, BrowserTab, css, wait }
+import ../playing { lines, message, open_on_touch_screen, open_with, pour_all }
 import ../rules/collection
 import ./calipers
 import ./reading { corners, nth }
@@ -56,4 +56,46 @@ test "after a miss, only the lines that were met are green, until the urn change
   tab.press("backspace")
   expect tab.count(css(".line-tag.met")) == 0 and tab.count(css(".drowned-line")) == 0
   expect tab.count(css(".jug-full")) == 6
+}
+
+fn middle(box: BoundingBox) -> F64 { box.y + box.height / 2.0 }
+
+// Each tag is large enough to read, in its order, clear of the others and inside the stage's part
+// of the niche, and its pointer runs from the end of its line to the tag.
+fn expect_readable_tags(tab: BrowserTab) {
+  stage = tab.bounding_box(css(".stage"))
+  tags = tab.bounding_boxes(css(".line-tag rect"))
+  texts = tab.bounding_boxes(css(".line-tag text"))
+  pointers = tab.bounding_boxes(css(".line-tag path"))
+  painted = tab.bounding_boxes(css(".stage .paint-level"))
+  for at, tag in tags {
+    expect texts[at].height >= 11.0 and not tags[..at].any(other => other.overlaps(tag))
+    if at > 0 { expect middle(tag) < middle(tags[at - 1]) }
+    expect stage.x <= tag.x and tag.x + tag.width <= stage.x + stage.width
+    expect stage.y <= tag.y and tag.y + tag.height <= stage.y + stage.height
+    expect grown(pointers[at], 1.0).overlaps(tag)
+    expect grown(pointers[at], 1.0).overlaps(grown(painted[at], stage.width / 30.0))
+    expect pointers[at].y - 1.0 <= middle(painted[at]) <= pointers[at].y + pointers[at].height + 1.0
+  }
+}
+
+fn grown(box: BoundingBox, by: F64) -> BoundingBox {
+  BoundingBox {
+    x: box.x - by,
+    y: box.y - by,
+    width: box.width + 2.0 * by,
+    height: box.height + 2.0 * by,
+  }
+}
+
+test "the tallest urn's tags and its jugs' totals can be read on a phone" with test_tabs {
+  tab = open_on_touch_screen("/?urn=12&wheel=6f-11-9-3-1f-2f-10-5-12")
+  tab.set_reduced_motion(true)
+  (width, height) = each((320, 568), (568, 320), (360, 640), (844, 390))
+  tab.resize(width, height)
+  expect lines(tab) == ["15", "24", "36", "49", "57", "64"]
+  expect not tab.overflows_horizontally(css("html"))
+  totals = tab.bounding_boxes(css(".jugs .stop"))
+  for at in 1..totals.size { expect not totals[at].overlaps(totals[at - 1]) }
+  expect_readable_tags(tab)
 }
