@@ -99,3 +99,54 @@ test "the tallest urn's tags and its jugs' totals can be read on a phone" with t
   for at in 1..totals.size { expect not totals[at].overlaps(totals[at - 1]) }
   expect_readable_tags(tab)
 }
+
+// From the smallest phones up, with sizes on both sides of where the layout changes.
+const screens = [
+  (320, 568),
+  (568, 320),
+  (568, 568),
+  (667, 375),
+  (831, 320),
+  (832, 320),
+  (932, 430),
+  (832, 1100),
+  (1119, 500),
+  (1120, 640),
+  (1536, 900),
+]
+
+test "an urn's tags can be read on any screen, with a preview or a long message too"
+    with test_tabs {
+  set_time_limit(120s)
+  tab = open_on_touch_screen("/?urn=12&wheel=4")
+  tab.press("f")
+  tab.set_reduced_motion(true)
+
+  // The tallest urn, the widest ring at the closest zoom, lines that are close, and a tall preview.
+  lists = each(
+    "wheel=6f-11-9-3-1f-2f-10-5-12",
+    "wheel=3-1f",
+    "wheel=10f-2-1-3f-12f",
+    "wheel=6f-11-9&board=3-1f-2f-10-5-12",
+  )
+  tab.visit("/?urn=12&{lists}")
+  tab.focus("Put on")
+  expect message(tab).ends_with("Undo brings yours back.")
+  for (width, height) in screens {
+    tab.resize(width, height)
+    expect_readable_tags(tab)
+  }
+}
+
+test "no jug's total runs into the next on any touch screen, before a pour or after"
+    with test_tabs {
+  set_time_limit(120s)
+  tab = open_on_touch_screen("/?urn=12&wheel=6f-11-9-3-1f-2f-10-5-12")
+  if each(false, true) { pour_all(tab) }
+  for (width, height) in screens.list() + List.filled_by(20, at => (568 + 23 * at, 390)) {
+    tab.resize(width, height)
+    row = tab.bounding_boxes(css(".jugs .stop, .pour"))
+    for at in 1..row.size { expect not row[at].overlaps(row[at - 1]) }
+    expect not tab.overflows_horizontally(css("html"))
+  }
+}
