@@ -90,6 +90,8 @@ move, hint, pour or puzzle. The damaged text is left in the browser, under `meas
 22. Damage to one saved urn, piece or win never costs you another.
 23. In a high-contrast theme, each figure stands out from its ground by 4.5 to 1, or as well as it does
     without the theme.
+24. From 320 by 568 or 568 by 320 up, a line's tag has text at least 11 pixels high, points to its line,
+    and is neither covered by another nor cut off. The jugs' totals don't overlap.
 
 Where the brief is silent, I decided that plain rings may be left over, that any ring can be the
 lowest, and that a ring has at most one line. So that a player can reason exactly, each ring holds a

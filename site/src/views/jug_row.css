@@ -1,6 +1,6 @@
 .jugs { display: flex; flex: 1; gap: 0.3rem; min-width: 0; margin: 0; padding: 0; list-style: none }
 
-li { display: grid; flex: 0 1 5.6rem; justify-items: center; gap: 0.3rem; min-width: 0; margin: 0 }
+li { display: grid; flex: 0 1 5.6rem; justify-items: center; gap: 0.3rem; min-width: 0; margin: 0; container-type: inline-size }
 svg { width: 100%; overflow: visible }
 text { fill: #26140a; font-size: 25px; font-weight: 700 }
 
@@ -31,7 +31,11 @@ text { fill: #26140a; font-size: 25px; font-weight: 700 }
   .jugs { gap: 0.15rem }
   li { flex-basis: 3.4rem; gap: 0.15rem }
   text { font-size: 32px }
-  .stop { gap: 0.1em; padding: 0 0.25em; font-size: 0.8rem }
+}
+
+/* A total is never wider than its jug's place, however many jugs share the row. */
+@container (width < 3.6rem) {
+  .stop { justify-content: center; gap: 0.1em; max-width: 100cqw; padding: 0 0.25em; font-size: min(0.8rem, 37cqw) }
 }
 
 @media (forced-colors: active) {

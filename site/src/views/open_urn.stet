@@ -4,12 +4,18 @@ import ../game
 import ../hand
 import ../pictures/cutaway { Cutaway, Cutaways, RimStamp }
 import ../pictures/profile
+import ../pictures/tags { Tag }
 import ../pour
 import ../rules/ring { Ring }
 import ./line_tag { LineTag }
 import ./pouring_jug { Contents, PouringJug }
 
-pub view OpenUrn(zoom: F64) {
+pub view OpenUrn(zoom: F64, enlarged: F64) {
+  live previewed: List<Ring>? = if pour.phase is :pouring(_) { none } else { hand.offered }
+
+  // The preview's tags are laid out with the urn's, so that none covers another.
+  live all_tags = tags.laid_out(game.urn + (@previewed else []), zoom, enlarged)
+
   if game.urn.first() is some(lowest) { <Floor ring={lowest}/> }
   for at, id in game.bench.stack key id {
     <g transform="translate(0 {-profile.height(game.urn[..at])})">
@@ -25,11 +31,13 @@ pub view OpenUrn(zoom: F64) {
     </g>
   }
   <Contents/>
-  for at in 0..game.urn.size { <LineTag urn={game.urn} at={at} zoom={zoom}/> }
+  for tag in @all_tags {
+    if tag.at < game.urn.size { <LineTag tag={tag} zoom={zoom} enlarged={enlarged}/> }
+  }
   if pour.phase is :pouring(jug) {
     <PouringJug key={jug} jug={jug} zoom={zoom}/>
-  } else if hand.offered is some(rings) {
-    <Preview rings={rings} zoom={zoom}/>
+  } else if @previewed is some(rings) {
+    <Preview rings={rings} all_tags={@all_tags} zoom={zoom} enlarged={enlarged}/>
   } else if game.bench.mouth() is some(size) {
     <MouthStamp size={size} zoom={zoom}/>
   }
@@ -45,14 +53,14 @@ view Floor(ring: Ring) {
 }
 
 // Where a ring or the piece would go, and where its lines would be.
-view Preview(rings: [Ring], zoom: F64) {
-  live taller = game.urn + rings
-
+view Preview(rings: [Ring], all_tags: [Tag], zoom: F64, enlarged: F64) {
   <g class="preview">
     <g class="faint" transform="translate(0 {-profile.height(game.urn)})">
       <Cutaways rings={rings}/>
     </g>
-    for at in game.urn.size..@taller.size { <LineTag urn={@taller} at={at} zoom={zoom}/> }
+    for tag in all_tags {
+      if tag.at >= game.urn.size { <LineTag tag={tag} zoom={zoom} enlarged={enlarged}/> }
+    }
   </g>
 }
 

@@ -1,7 +1,9 @@
 // The niche's picture: the potter's wheel, and whatever stands on it.
+import page
 import ../game
 import ../hand
 import ../pictures/profile
+import ../pictures/tags
 import ../pour
 import ../words
 import ./brief { Brief }
@@ -22,16 +24,38 @@ live height = profile.height(game.urn)
 // The view draws back as the urn grows.
 live zoom = @headroom / max(@height, @headroom / closest_zoom)
 
+const view_width = 520.0
+const view_height = 665.0
+
 pub view Stage() {
+  var tags_enlarged = 1.0
+
+  task fit_tags {
+    // A large window needs no measuring, which lets most tests stay in the simulated browser.
+    while Window.matches_media("(min-width: 70rem) and (min-height: 40rem)") {
+      await Window.wait_for(["resize"])
+    }
+
+    await page.watch_rect(".stage", found => {
+      box = found else return
+      pixels_a_unit = min(box.width / view_width, box.height / view_height)
+      if pixels_a_unit > 0.0 { @tags_enlarged = tags.enlargement(pixels_a_unit) }
+    })
+  }
+
   <svg
     class="stage"
-    viewBox="-260 -600 520 665"
+    viewBox="-260 -600 {view_width} {view_height}"
     role="img"
     aria-label={words.describe_urn(game.urn)}
   >
     <g class="zoom" style.scale="{@zoom}">
       <Wheel/>
-      if pour.phase == :won { <TurningUrn/> } else { <OpenUrn zoom={@zoom}/> }
+      if pour.phase == :won {
+        <TurningUrn/>
+      } else {
+        <OpenUrn zoom={@zoom} enlarged={@tags_enlarged}/>
+      }
     </g>
     if game.urn.is_empty() and not @previews_piece { <Brief/> }
   </svg>
