@@ -50,12 +50,13 @@ After a change to the potter or the solver, also run `stet run slow/every_pile.s
   until the next move, hint, pour or puzzle. If you had rings on the wheel or the board there, and the
   link shows something else, it also warns that playing on replaces yours.
 
-The browser keeps your wins, and each puzzle's urn and piece as you left them. There are three limits:
+The browser keeps your wins, and each puzzle's urn and piece as you left them. There are four limits:
 
 - Of fresh piles, it keeps the last 50 wins and the last 50 urns that were set aside, each with its
   piece. A bare wheel with a piece counts as one. Older ones go without a word.
 - Two tabs on the same puzzle each have their own urn and piece. The one that was played last is
-  what's saved, even if the other had got further.
+  what's saved, even if the other had got further. A page that Back brings back counts as an older tab.
+- After a reload, a ring may trade places with one that's just like it.
 - A link's urn and piece take the place of yours once you change either of them, or win with that urn.
 
 A saved urn, piece or win that can't be read is dropped alone. If the save as a whole can't be read,
@@ -83,7 +84,8 @@ move, hint, pour or puzzle. The damaged text is left in the browser, under `meas
 16. Only the urn is poured and judged. A move that leaves the urn alone doesn't drain it.
 17. A hint never takes apart a piece that a win from the urn as it stands could keep.
 18. A link from Share shows the rings that the sender had on the wheel and the board, in the same order
-    and the same way up.
+    and the same way up. With a bare wheel and an empty board there's no urn to show, so Share copies
+    the plain address, and a friend sees their own.
 19. Pressing Share changes nothing in the game.
 20. One tap makes at most one move, and the same one however long the finger rests.
 21. Your own urn and piece stay saved until you change a link's urn or piece, or win with it.
@@ -142,10 +144,6 @@ About damaged saves, I decided that:
 - A number that's changed to one that a ring could have can still be read, so there's no warning. That
   urn or piece is set out only as far as the pile allows, and that win counts only if it still wins.
   If an urn's ring becomes another of the pile, it can take that ring from the piece.
-
-One question is open. With a bare wheel and an empty board, Share's link is the plain address, so a
-friend who has played that puzzle sees their own urn. That's an exception to rule 18, but the link's
-form leaves no way to say "bare".
 
 ## What's proved
 
