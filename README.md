@@ -11,7 +11,8 @@ It's written in Stet, whose pages are experimental. It has only been tried in Ch
     stet prove              # proves the claims
     stet release --scripts  # writes the site to site/dist
 
-Without `--scripts`, the tests of colors are left out. test/colors.sh runs just those.
+Without `--scripts`, the tests of colors are left out. test/colors.sh runs those for the usual
+colors, and test/high_contrast.sh those for Chromium's two high-contrast themes.
 
 After a change to the potter or the solver, also run `stet run slow/every_pile.stet`. It throws all
 300,000 fresh piles, which takes about two minutes.
@@ -211,19 +212,20 @@ Below, a *foot* of an urn is any number of its lowest rings.
 
 **What's saved**
 
-These are about saves that the page can read. If it can't read one, even for one bad number, the game
-starts again with no wins or urns, and doesn't say so.
+These are about what the page has read from a save. That it reads all that can be read is only tested.
 
+- A piece that's read always has an urn beside it, even if that's a bare wheel.
 - A win is added only for an urn that's fired, under its own puzzle's code. Saving never drops a
   win of one of the twelve urns, nor any win until there are fifty.
 - A saved urn counts as a win only if it still wins, and always does if it can also be stacked.
 - Playing one puzzle never loses the urn or the piece that was begun in another, unless that's a
   fresh pile and fifty urns have been set aside. This doesn't protect the same puzzle's urn and
-  piece, which a move replaces even if it's made in another tab or from a friend's link.
+  piece, which a move replaces even if it's made in another tab or changes a friend's link's urn.
 - An urn and a piece that a player could have made are opened whole. That the page opens the ones that
   were saved is only tested.
-- The compiler checks that the page saves only through two functions in progress.stet, and the
-  sound's switch. That those two pass each change on to the browser is only tested.
+- The compiler checks that the page saves only through three functions in progress.stet, and the
+  sound's switch. That two of them pass each change on to the browser, and that the third writes back
+  just what could be read of a damaged save, is only tested.
 
 ## What's checked as it runs
 
@@ -237,7 +239,15 @@ starts again with no wins or urns, and doesn't say so.
 - That an address keeps its puzzle. The tests pin the twelve urns and about a hundred fresh piles of
   each size. slow/every_pile.stet pins them all, and shows that every seed does give a pile.
 - That a link that names no puzzle says so and changes nothing that's saved, for generated links.
-- That pressing Share changes nothing, and that a look at a link leaves the player's own urn saved.
+- That pressing Share changes nothing.
+- That the player's own urn stays saved just until a link's urn or piece changes or wins, for generated
+  presses, and when the link's message warns of it.
+- That damage to one urn, piece or win leaves the others, for generated saves and damage, and that the
+  page says so.
+- That a finger that rests does what a quick tap does, on each kind of thing that can be pressed. That's
+  with Chromium's emulated touch. A long press on a plain button, such as Hint, is left to the browser.
+- That the tags can be read and keep clear of each other, for generated urns and on thirteen screens.
+- That the figures stand out in a light and a dark high-contrast theme, from the pixels of urn 12.
 - That a link is shown if it can't be copied. A stand-in for the clipboard does the refusing.
 - That following hints ends in a win, and flips no ring twice, from generated stacks and
   pieces of set and fresh piles.
