@@ -226,6 +226,15 @@ test "a flip on the shelf, or one that changes nothing, leaves the player's own 
   expect share(tab) == seven_rings
 }
 
+test "undoing a flip on the shelf leaves the player's own urn saved too" {
+  tab = open_own_urn()
+  tab.visit("/?urn=3&board=4")
+  for button in ["Flip ring 1", "Undo"] { tab.click(button) }
+  expect tab.address() == "/?urn=3&board=4"
+  tab.visit("/?urn=3")
+  expect share(tab) == own_urn
+}
+
 test "all of the warning shows on a small phone" {
   tab = open_link_over_seven_rings()
   tab.resize(320, 568)
