@@ -19,6 +19,7 @@ import ./views/shelf { Shelf }
 import ./views/stage { Stage }
 
 // No handler can save a win in any way but the one that rules/records.stet makes its claims about.
+// drop_damage only writes back what was saved already.
 claim never uses Storage.set except [
   progress.keep_win,
   progress.keep_on_wheel,
