@@ -17,140 +17,129 @@ colors, and test/high_contrast.sh those for Chromium's two high-contrast themes.
 After a change to the potter or the solver, also run `stet run slow/every_pile.stet`. It throws all
 300,000 fresh piles, which takes about two minutes.
 
-## Playing
-
-- Click a ring, or drag it to the wheel, to put it on the urn. Click it again to take it off, along
-  with any rings over it. The ↑↓ button flips it, and a ring that only fits upside down flips itself.
-- A finger drags a ring by resting on it first. If it lifts without having strayed more than 15 pixels,
-  that's a tap.
-- The round stamps are a ring's rim sizes. The numbers beside it are the cups that it holds, counted
-  apart over and under its line. A ring that's in use keeps its place on the shelf, which says where
-  it is.
-- The **board** beside the wheel holds one *piece* of joined rings. **Lift** (or dragging) moves a
-  shelf ring there, or a ring of the urn with all those over it, and they go under any piece that's
-  there. **Put on** (or dragging the piece to the wheel) moves the piece to the top of the urn, and
-  **Turn over** turns it upside down. Click a ring of the piece to return it to the shelf, along with
-  any rings under it.
-- The figures beside the piece are the cups from its bottom to its first line, from each line to the
-  next, and from there to its top. Pointing at Put on shows where its lines would be in the urn.
-- **Pour** empties the jugs in order, and stops at the first that misses. Changing the urn drains it,
-  and the jugs are shown empty until then.
-- **Hint** makes one move toward a win, and **Undo** takes any move back. The **?** lists the keys.
-- The **Cabinet** has twelve urns, and shows each in the shape that you gave it. It also offers
-  fresh piles in three sizes. A puzzle's address can be sent to a friend.
-- A link that names no puzzle opens the one that was played last. The message under the urn says so
-  until the next move, hint, pour or puzzle. An address with no `urn`, or an empty one, opens that
-  puzzle too, without the message.
-- **Share** copies a link to the puzzle, with the urn and the piece as they stand. If the browser
-  won't copy, the link is shown, to be copied by hand.
-- Such a link is the puzzle's whole address, then `&wheel=` and `&board=`, as in
-  `?urn=12&wheel=6f-11&board=9-3-1f`. Each lists shelf numbers from the bottom up, and is left out if
-  it's empty. An `f` marks a ring that's upside down from how the potter left it.
-- Opening it sets out that urn and piece, with the other rings as the potter left them. If either list
-  can't be read, the puzzle opens as it does from its plain address. Either way, the message says so
-  until the next move, hint, pour or puzzle. If you had rings on the wheel or the board there, and the
-  link shows something else, it also warns that playing on replaces yours.
-
-The browser keeps your wins, and each puzzle's urn and piece as you left them. There are four limits:
-
-- Of fresh piles, it keeps the last 50 wins and the last 50 urns that were set aside, each with its
-  piece. A bare wheel with a piece counts as one. Older ones go without a word.
-- Two tabs on the same puzzle each have their own urn and piece. The one that was played last is
-  what's saved, even if the other had got further. A page that Back brings back counts as an older tab.
-- After a reload, a ring may trade places with one that's just like it.
-- A link's urn and piece take the place of yours once you change either of them, or win with that urn.
-
-A saved urn, piece or win that can't be read is dropped alone. If the save as a whole can't be read,
-the game starts again. Either way the message says so, after any word about a link, until the next
-move, hint, pour or puzzle. The damaged text is left in the browser, under `measuring-urn.unread`.
-
 ## The rules
 
-1. Rings join only where their whole-number rims are equal.
-2. Flipping a ring never changes its capacity.
-3. A level is worked out from the volume of the round vessel.
-4. An urn wins if every pour ends on a line, whatever its shape.
-5. No two jugs are equal, and there's one line for each jug.
-6. Each jug is poured in its own color.
-7. A winning urn is shown turning, with a band for each jug.
-8. An urn is fired, and kept as a win, only once that very urn has been poured and has won.
-9. No liquid stays in an urn that has changed, and a line turns green only once its jug has met it.
-10. Every puzzle can be won, and its address always means the same jugs and rings.
-11. A hint never takes off a ring that could have stayed, whether as it stood or flipped in its place.
-12. Following hints from any urn ends in a win, and never flips a ring back and forth.
-13. A link that names no puzzle says so, and costs the player no urn and no win.
-14. Every ring is in just one place: the shelf, the urn or the board. Rule 1 holds for the piece too.
-15. What's lifted or put on joins as it stands if it fits, and otherwise turned over. If neither end
-    fits, nothing changes, and the message names the rim that it lacks.
-16. Only the urn is poured and judged. A move that leaves the urn alone doesn't drain it.
-17. A hint never takes apart a piece that a win from the urn as it stands could keep.
-18. A link from Share shows the rings that the sender had on the wheel and the board, in the same order
-    and the same way up. With a bare wheel and an empty board there's no urn to show, so Share copies
-    the plain address, and a friend sees their own.
-19. Pressing Share changes nothing in the game.
-20. One tap makes at most one move, and the same one however long the finger rests.
-21. Your own urn and piece stay saved until you change a link's urn or piece, or win with it.
-22. Damage to one saved urn, piece or win never costs you another.
-23. In a high-contrast theme, each figure stands out from its ground by 4.5 to 1, or as well as it does
+This is the only place where the rules are written down. Rings are numbered as they lie on the shelf.
+
+### Rings
+
+1. Rings join only where their rims, which are whole numbers, are equal. Any ring can be the lowest.
+2. Every ring is in just one place: on the shelf, in the urn or on the board. A ring that's in use
+   keeps its place on the shelf, which says where it is.
+3. A ring holds a whole number of cups, is just as tall as its shape needs for that, and has at most
+   one line. Its round stamps are its rims. The numbers beside it are its cups, counted apart over and
+   under its line.
+4. Clicking a ring, or dragging it to the wheel, stacks it on the urn. Clicking it again takes it off,
+   along with any rings over it.
+5. The ↑↓ button flips a ring, unless that would break a joint. A flip never changes what a ring holds.
+6. Whatever is stacked, lifted or put on joins as it stands if it fits, and otherwise turned over. If
+   neither end fits, nothing changes, and the message names the rim that it lacks.
+7. **Undo** takes any move back, until you reload or open another puzzle. The **?** lists the keys.
+
+### The board
+
+8. The board beside the wheel holds one *piece* of joined rings. **Lift**, or dragging, moves a shelf
+   ring there, or a ring of the urn with all those over it, and they go under any piece that's there.
+   Lift is refused for a ring that's on the board already.
+9. **Put on**, or dragging the piece to the wheel, moves it to the top of the urn. If it's dropped
+   anywhere else, it stays on the board. **Turn over** turns it upside down. Clicking one of its rings
+   returns that ring to the shelf, along with any rings under it.
+10. The figures beside the piece are the cups from its bottom to its first line, from each line to the
+    next, and from there to its top.
+11. Pointing at a ring, or at Put on, previews where its lines would be in the urn, unless the urn is
+    being poured or is turning.
+
+### Pouring
+
+12. No two jugs are equal, there's one line for each jug, and each is poured in its own color.
+13. **Pour** empties the jugs into the urn in order, and stops at the first that misses. The piece is
+    never poured or judged. Each level is worked out from the volume of the round vessel, and a line
+    turns green only once its jug has met it.
+14. An urn wins if every pour ends on a line, whatever its shape. Plain rings may be left over.
+15. An urn is *fired*, and kept as a win, only once that very urn has been poured and has won, even if
+    it came from a link. It's then shown turning, with a band for each jug.
+16. Any change to the urn drains it, and the poured jugs are shown empty until then. A move that leaves
+    the urn alone leaves its liquid too.
+
+### Hints
+
+17. **Hint** makes one move toward a win, and counts the board's rings as available. Following hints
+    from any urn ends in a win, and never flips a ring back and forth.
+18. A hint is the first of these that applies. A *foot* is any number of the urn's lowest rings, and a
+    flip *in place* is one that the ring's own button allows, as it always does for a lone ring.
+    - If the urn wins, the hint says to pour.
+    - If adding rings can win, it adds one, or follows rule 19 if there's a piece.
+    - If flips in place, and perhaps more rings, can win, it flips the lowest ring that has to be flipped.
+    - Otherwise it takes rings off, down to the tallest foot that can win in those ways, so it never
+      takes off a ring that could have stayed. Any flip is left for the next hint.
+19. A win *keeps* the piece if it needs none of its rings, or has them all still joined, either way up
+    and perhaps with flips in place. It may have plain rings of the piece over its last line. The hint
+    looks at the wins that begin with the urn as it stands, and no other hint touches the board.
+    - If one has the piece next, it puts the piece on as that win has it, unchanged if that can win.
+    - If one keeps the piece, it adds that win's next ring from the shelf.
+    - Only if none does are the piece's rings returned to the shelf.
+
+### Puzzles and links
+
+20. The **Cabinet** has twelve urns, and shows each in the shape that you gave it. It also offers fresh
+    piles in three sizes. Every puzzle can be won, and its address always means the same jugs and
+    rings, so it can be sent to a friend.
+21. A link that names no puzzle opens the one that was played last, says so, and costs you no urn and
+    no win. An address with no `urn`, or an empty one, opens that puzzle without a word.
+22. **Share** copies a link to your urn and piece as they stand, and changes nothing in the game. It
+    says "Link copied." in a toast, so the message under the urn stays as it was. If the browser won't
+    copy, the link is shown, to be copied by hand.
+23. That link is the puzzle's whole address, then `&wheel=` and `&board=`, as in
+    `?urn=12&wheel=6f-11&board=9-3-1f`. Each lists rings from the bottom up, with an `f` on any that's
+    upside down from how the potter left it. An empty list is left out, so with a bare wheel and an
+    empty board the link is the plain address, and a friend sees their own urn.
+24. Opening a link shows the sender's rings in the same order and the same way up, with the others as
+    the potter left them, and says so. A list can't be read if it has a ring twice, a joint whose rims
+    differ, or a spelling such as `01`, `+1` or `1F`, and no ring is flipped to make it fit. The puzzle
+    then opens as it does from its plain address, and the message says why.
+25. Your own urn and piece stay saved, and the link stays in the address, until you change the link's
+    urn or piece, or win with that urn. So a flip on the shelf, a move that changes nothing, a hint to
+    pour and a pour that misses all cost you nothing. Undo goes back to yours even once they've been
+    replaced.
+26. If you had rings on the wheel or the board, and the link shows something else, the message warns
+    that playing on replaces yours. Swapping a ring for one that's just like it isn't something else.
+
+### What's saved
+
+27. The browser keeps your wins, and each puzzle's urn and piece as you left them, with these limits:
+    - Of fresh piles, it keeps the last 50 wins and the last 50 urns that were set aside, each with its
+      piece. A bare wheel with a piece counts as one. Older ones go without a word.
+    - Two tabs on the same puzzle each have their own urn and piece. The one that was played last is
+      saved, even if the other had got further. A page that Back brings back counts as an older tab.
+    - After a reload, a ring may trade places with one that's just like it.
+28. A saved urn, piece or win that can't be read, or whose code names no puzzle, is dropped. A piece
+    whose urn is dropped stands beside a bare wheel, even in a puzzle that has been won. If the save as
+    a whole can't be read, the game starts again. Either way the message says so, after any word about
+    a link, and the damaged text is left in the browser, under `measuring-urn.unread`.
+    - A damaged number that a ring could have can still be read, so it brings no warning. That urn or
+      piece is set out only as far as the pile allows, and that win counts only if it still wins.
+29. Damage to one urn, piece or win never costs you another. If two urns or two pieces have come to
+    have the same code, the one that can be made from that puzzle's pile is kept. There are two
+    exceptions, where the damage looks like a sound save:
+    - If both can be made from that pile, the later one is kept.
+    - If an urn's ring becomes another of the pile, it can take that ring from the piece.
+
+### The page
+
+30. A word about a link or about damage stays under the urn until the next move, hint, pour or puzzle.
+31. A finger drags a ring by resting on it first. If it lifts without having strayed more than 15
+    pixels, that's a tap, which makes at most one move, and the same one however long the finger
+    rested. A long press on a plain button, such as Hint, is left to the browser.
+32. From 320 by 568 or 568 by 320 up, a line's tag has text at least 11 pixels high, points to its
+    line, and is neither covered by another nor cut off, and the jugs' totals don't overlap. The
+    mouth's stamp and the bare wheel's sketch are small on a phone.
+33. In a high-contrast theme, each figure stands out from its ground by 4.5 to 1, or as well as it does
     without the theme.
-24. From 320 by 568 or 568 by 320 up, a line's tag has text at least 11 pixels high, points to its line,
-    and is neither covered by another nor cut off. The jugs' totals don't overlap.
-
-Where the brief is silent, I decided that plain rings may be left over, that any ring can be the
-lowest, and that a ring has at most one line. So that a player can reason exactly, each ring holds a
-whole number of cups, and is made just as tall as its shape needs for that.
-
-A hint counts the board's rings as available, and makes the first of these moves that applies:
-
-1. If the urn wins, it says to pour.
-2. If adding rings can win, it adds one.
-3. If flipping rings where they stand, and then perhaps adding more, can win, it flips the lowest
-   ring that has to be flipped. That's only ever a flip that the ring's own button would allow.
-4. It takes rings off, down to the tallest foot that can win by such flips and by adding rings. A
-   foot of one ring can always be flipped. The flip is left for the next hint.
-
-Only the second of those touches the board. A win *keeps* the piece if it needs none of its rings, or
-has them all still joined, either way up, perhaps with rings flipped in place. If there's a piece, the
-hint looks at the wins that begin with the urn as it stands, and in place of adding any ring:
-
-1. If one has the piece next, it puts the piece on as that win has it, unchanged if that can win.
-2. If one keeps the piece, it adds that win's next ring from the shelf.
-3. Otherwise it returns the piece's rings to the shelf.
-
-About the board, I decided that:
-
-- "Flipped in place" means a flip that the ring's own button allows, as it does in the urn.
-- A win may have plain rings of the piece over its last line.
-- A piece that's dropped anywhere but on the wheel stays on the board.
-- Lift is refused for a ring that's on the board already.
-- The piece, like a ring, isn't previewed on an urn that's being poured or is turning.
-
-About links, I decided that:
-
-- A link can't be read if it has a ring twice, or a joint whose rims differ, since rules 1 and 14
-  always hold. No ring is flipped to make it fit. Nor is `01`, `+1` or `1F` read as a ring.
-- The link stays in the address for as long as your own urn and piece stay saved. A flip on the shelf, a
-  move that changes nothing, a hint to pour and a pour that misses all leave both. Even once yours are
-  replaced, Undo goes back to them, until you reload or open another puzzle.
-- A link doesn't show "something else" if it only swaps a ring for one that's just like it.
-- A link's urn isn't a win until you've poured it.
-- "Link copied." is a toast, so that the message under the urn stays as it was.
-
-About damaged saves, I decided that:
-
-- An entry whose code names no puzzle can't be read. If two urns or two pieces have the same code, the
-  one that can be made from that puzzle's pile is kept. If both can, there's no telling which is
-  damaged, so the later is kept. That's an exception to rule 22.
-- A piece whose urn is dropped stands beside a bare wheel, even in a puzzle that has been won.
-- A number that's changed to one that a ring could have can still be read, so there's no warning. That
-  urn or piece is set out only as far as the pile allows, and that win counts only if it still wins.
-  If an urn's ring becomes another of the pile, it can take that ring from the piece.
 
 ## What's proved
 
 These claims hold for every input. Nearly all are in site/src/rules/, the code that decides the game.
 It's only tested that the page gives that code the right rings and jugs, gets an answer, and shows it.
-Below, a *foot* of an urn is any number of its lowest rings.
 
 **Rings and levels**
 - Every joint in an urn has equal rims, no ring is in it twice, and nothing is ever done to a ring
@@ -229,7 +218,7 @@ These are about what the page has read from a save. That it reads all that can b
 
 ## What's checked as it runs
 
-- Whenever a puzzle is made, it's checked for rule 5, and that the potter's urn can be stacked from
+- Whenever a puzzle is made, it's checked for rule 12's jugs and lines, and that the potter's urn can be stacked from
   its pile. It's proved that a puzzle that fails a check is never offered, so every puzzle can be won.
 - Each move is checked to be on the open puzzle's pile, and each step of a pour to be within its jug.
 - Each hint's move is checked to be one that the rules allow.
