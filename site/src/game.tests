@@ -1,5 +1,5 @@
 import test_tabs { css, open_tab }
-import ./playing { figures, lift_each, lines, message, piece_is, pour_all, stack }
+import ./playing { figures, lift_each, lines, message, piece_is, pour_all, share, stack }
 
 with test_tabs
 
@@ -69,6 +69,19 @@ test "a hint takes off a lone ring that's no good either way up" {
   stack(tab, [3])
   tab.click("Hint")
   expect message(tab) == one_came_off and tab.count(css(".stacked-ring")) == 0
+}
+
+test "a hint takes off several rings in one move, and one Undo brings them all back" {
+  tab = open_tab("/?urn=12")
+  tab.click("Flip ring 6")
+  stack(tab, [6, 5, 9, 3, 1])
+  expect lines(tab) == ["13", "22", "36"]
+  five_rings = share(tab)
+  tab.click("Hint")
+  expect message(tab) == "That urn couldn't meet every line, so 4 rings had to come off."
+  expect share(tab) == "?urn=12&wheel=6f"
+  tab.click("Undo")
+  expect share(tab) == five_rings and lines(tab) == ["13", "22", "36"]
 }
 
 test "hints build up to the piece, and then put it on as the win has it" {

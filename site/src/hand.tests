@@ -1,4 +1,4 @@
-import test_tabs { BrowserTab, css, open_tab, wait }
+import test_tabs { BrowserTab, becomes_true, css, open_tab, wait }
 import ./playing {
   lift_each, lines, message, open_on_touch_screen, open_with, piece_is, share, stack,
 }
@@ -102,6 +102,29 @@ test "pointing at Put on previews the piece, turned over if it has to be, and on
   stack(tab, [2])
   tab.hover("Put on")
   expect lines(tab) == ["1"] and tab.count(css(".preview")) == 0
+}
+
+test "the piece isn't previewed on an urn that's being poured or is turning, but can be put on" {
+  tab = open_tab("/?urn=5")
+  tab.set_frame_rate(10)
+  stack(tab, [1, 4, 2, 6, 5])
+  lift_each(tab, [3])
+  tab.hover("Put on")
+  expect tab.count(css(".preview")) == 1
+
+  tab.press("p")
+  expect message(tab) == "Pouring the honey jug…"
+  always(
+    () => tab.count(css(".preview")) == 0,
+    () => {
+      expect becomes_true(16s, () => tab.count(css(".fired")) == 1)
+      wait(1s)
+    },
+  )
+
+  tab.press("o")
+  expect tab.count(css(".fired")) == 0 and message(tab).starts_with("The urn holds 33 cups.")
+  expect lines(tab) == ["17", "21", "28"] and tab.texts(css(".tally")) == ["1/12"]
 }
 
 test "the preview of a tall piece is all in sight, and goes when the pointer leaves" {
@@ -227,4 +250,13 @@ test "a finger that carries a ring away and back has dragged it, and the next ta
   tab.finger_up()
   each(tab.tap("Lift ring 1"), tab.press_in("Lift ring 1", "enter"))
   expect share(tab) == "?urn=1&board={left}"
+}
+
+test "a resting finger that slides 20 pixels has dragged, and one that slides 12 has tapped" {
+  tab = open_on_touch_screen("/?urn=1")
+  tab.tap("Stack ring 1")
+  rest_finger(tab, "Stack ring 3", 1s, wobble: 20.0)
+  expect share(tab) == "?urn=1&wheel=1" and message(tab).starts_with("The urn holds 6 cups.")
+  rest_finger(tab, "Stack ring 3", 1s, wobble: 12.0)
+  expect share(tab) == "?urn=1&wheel=1-3" and message(tab).starts_with("The urn holds 12 cups.")
 }

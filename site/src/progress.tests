@@ -166,6 +166,29 @@ test "two tabs that are played by turns each keep their own puzzle's piece" {
   expect piece_is(first, "rings 3 and 2") and piece_is(second, "ring 3") and lines(second) == ["3"]
 }
 
+test "of two tabs on one puzzle, the one played last is saved, though the other got further" {
+  first = open_tab("/?urn=12")
+  first.click("Hint")
+  second = open_tab("/?urn=12")
+  for _ in 0..6 { second.click("Hint") }
+  expect first.count(css(".stacked-ring")) == 1 and second.count(css(".stacked-ring")) == 7
+  first.click("Hint")
+  for tab in [first, second] {
+    tab.reload()
+    expect tab.count(css(".stacked-ring")) == 2 and share(tab) == "?urn=12&wheel=6f-11"
+  }
+}
+
+test "after a reload, a ring may have traded places with one that's just like it" {
+  tab = open_tab("/?urn=small-250")
+  stack(tab, [3])
+  for ring in ["3", "2f"] {
+    expect share(tab) == "?urn=small-250&wheel={ring}"
+    expect message(tab) == "The urn holds 3 cups. The next ring needs a rim of 4."
+    tab.reload()
+  }
+}
+
 test "a win leads to the next urn, and is still turning when the player comes back" {
   tab = open_tab("/")
   stack(tab, [1, 3, 2])
@@ -342,6 +365,32 @@ test "the warning follows any word about a link, until a move, a hint, a pour or
   })
 
   expect not message(tab).contains(warning)
+}
+
+test "a link's warning and the damage's are both given, and Undo clears them" {
+  tab = open_tab("/?urn=1")
+  stack(tab, [1, 3, 2])
+  pour_all(tab)
+  tab.visit("/?urn=3")
+  stack(tab, [2, 4])
+  damage(tab, `"wins":[`, `"wins":[0,`)
+  tab.visit("/?urn=3&wheel=1")
+  expect message(tab)
+    == "Here's the urn from the link. Playing on replaces yours. Undo brings yours back. {warning}"
+  expect tab.texts(css(".tally")) == ["1/12"]
+  tab.click("Undo")
+  expect share(tab) == "?urn=3&wheel=2-4"
+  expect message(tab) == "The urn holds 6 cups. The next ring needs a rim of 2."
+}
+
+test "a damaged number that a ring could have cuts the urn short, with no warning" {
+  tab = open_tab("/?urn=3")
+  stack(tab, [2, 4])
+  lift_each(tab, [3])
+  damage(tab, `"cups":2}`, `"cups":3}`)
+  tab.reload()
+  expect share(tab) == "?urn=3&wheel=2&board=3"
+  expect message(tab) == "The urn holds 4 cups. The next ring needs a rim of 2."
 }
 
 test "damage that's done while the page is open is reported before a move can drop it" {

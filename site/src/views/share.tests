@@ -356,6 +356,22 @@ test "a link's winning urn is fired and kept only once it has been poured" {
   expect tab.count(css(".fired")) == 0 and tab.texts(css(".tally")) == ["1/12"]
 }
 
+test "a link to the player's own win is fired, but Undo brings it back unfired until a reload" {
+  tab = open_tab("/?urn=1")
+  stack(tab, [1, 3, 2])
+  pour_all(tab)
+  tab.visit("/?urn=1&wheel=1-3-2")
+  expect tab.count(css(".fired")) == 1 and message(tab) == welcome
+
+  tab.visit("/?urn=1&wheel=2")
+  expect message(tab) == warning
+  tab.click("Undo")
+  expect tab.address() == "/?urn=1" and share(tab) == "?urn=1&wheel=1-3-2"
+  expect lines(tab) == ["4", "14"] and tab.count(css(".fired")) == 0
+  tab.reload()
+  expect tab.count(css(".fired")) == 1
+}
+
 test "a link that's opened in a second tab doesn't disturb the urn that's being made in the first" {
   first = open_own_urn()
   second = open_tab("/?urn=3&wheel=1")
