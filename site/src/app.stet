@@ -5,6 +5,7 @@ import widgets/toasts
 import ./commands
 import ./game
 import ./hand
+import ./message
 import ./pictures/cutaway { Glazes }
 import ./pour
 import ./progress
@@ -56,7 +57,7 @@ view Niche() {
     <Stage/>
     <Board/>
     <footer>
-      <p class="message" role="status">{game.message}</p>
+      <p class="message" role="status">{message.text}</p>
       if pour.phase == :won {
         <a class="button next" href="?urn={game.chosen.next(game.next_seed).code()}">
           "Next urn"<Icon name={icons.arrow_right}/>

@@ -1,6 +1,7 @@
 // The puzzle that's being played, and the moves that the player can make in it.
 import router
 import extra/undo
+import ./notice
 import ./pour
 import ./progress
 import ./rules/attempt { Attempt }
@@ -25,20 +26,6 @@ pub live piece = @bench.piece()
 // The seed of the next fresh pile. It's drawn ahead of time, so that a plain link can lead there.
 pub var next_seed: Seed = 0
 
-live ways = solver.winning_urns(Bench(@puzzle.pile), @puzzle.jugs).size
-live ways_found = solver.count_ways(progress.wins(@chosen) + [@urn])
-
-// Why the last move was refused, what a hint did, what a link brought, or that the save is damaged.
-// The next move clears it.
-var notice: Text? = none
-
-pub live message: Text = @notice else match pour.phase {
-  :dry => words.while_building(@bench, @puzzle.jugs)
-  :pouring(jug) => "Pouring the {words.jug_name(jug)}…"
-  :missed(jug) => words.miss(@urn, @puzzle.jugs, jug)
-  :won => words.win(@puzzle.is_potters_shape(@urn), @ways_found, @ways)
-}
-
 live linked_wheel = router.query("wheel") else ""
 live linked_board = router.query("board") else ""
 live has_linked_urn = not (@linked_wheel.is_empty() and @linked_board.is_empty())
@@ -57,14 +44,12 @@ task follow_address {
     if @has_linked_urn { show_linked_urn() }
   } else {
     open(progress.last_played() else Choice.numbered(1))
-    if not code.is_empty() { @notice = words.broken_link(@puzzle.name) }
+    if not code.is_empty() { notice.set(words.broken_link(@puzzle.name)) }
     make_address_plain()
   }
 
-  if was_damaged { warn_of_damage() }
+  if was_damaged { notice.warn_of_damage() }
 }
-
-pub fn warn_of_damage() { @notice = words.with_damage_warning(@notice) }
 
 fn make_address_plain() { router.replace("?urn={@chosen.code()}") }
 
@@ -80,21 +65,21 @@ fn open(asked: Choice) {
   )
   @next_seed = Random.below(100_000)
   @history.clear()
-  @notice = none
+  notice.clear()
   progress.keep_on_wheel(@current)
 }
 
 // This saves nothing, so that a look at a friend's urn doesn't cost the player their own.
 fn show_linked_urn() {
   linked = link.bench_from(@puzzle.pile, @linked_wheel, @linked_board) else {
-    @notice = "That link's urn couldn't be read."
+    notice.set(words.unreadable_link)
     make_address_plain()
     return
   }
 
   has_begun = not (@urn.is_empty() and @piece.is_empty())
   if has_begun and linked != @bench { @history.record(@bench) }
-  @notice = words.linked_urn(has_begun and changes_urn_or_piece(linked))
+  notice.set(words.linked_urn(has_begun and changes_urn_or_piece(linked)))
   @current.rearrange(linked)
 }
 
@@ -109,7 +94,7 @@ fn keep_urn() {
 
 fn show(take next: Bench) {
   is_only_looking = @has_linked_urn and not changes_urn_or_piece(next)
-  @notice = none
+  notice.clear()
   @current.rearrange(next)
   if @current.phase == :dry { stop_pouring() }
   if not is_only_looking { keep_urn() }
@@ -128,7 +113,7 @@ fn move_to(take next: Bench) {
 
 fn refuse(reason: Str) {
   sound.thud()
-  @notice = reason
+  notice.set(reason)
 }
 
 pub fn add(id: RingId) {
@@ -136,17 +121,13 @@ pub fn add(id: RingId) {
   if next.add(id) {
     move_to(next)
   } else if @bench.mouth() is some(mouth) {
-    refuse("That ring won't join. It has no rim of {mouth}.")
+    refuse(words.cannot_stack(mouth))
   }
 }
 
 pub fn flip(id: RingId) {
   var next = @bench
-  if next.flip(id) {
-    move_to(next)
-  } else {
-    refuse("Flipped there, its rims wouldn't join. Take it off first.")
-  }
+  if next.flip(id) { move_to(next) } else { refuse(words.cannot_flip) }
 }
 
 // The rings over it come off too.
@@ -161,7 +142,7 @@ pub fn lift(id: RingId) {
   if next.lift(id) {
     move_to(next)
   } else if @bench.board.has(id) {
-    refuse("That ring is on the board already.")
+    refuse(words.already_lifted)
   } else if @bench.underside() is some(rim) {
     refuse(words.cannot_lift(@bench.lifted_with(id).size, rim))
   }
@@ -173,7 +154,7 @@ pub fn put_on() {
   if next.put_on() {
     move_to(next)
   } else if @bench.mouth() is some(mouth) {
-    refuse("The piece won't join the urn. It has no rim of {mouth} at either end.")
+    refuse(words.cannot_put_on(mouth))
   }
 }
 
@@ -224,7 +205,7 @@ pub fn take_hint() {
   var next = @bench
   if not solver.follow(hint, edit next) { panic("a hint's move was refused") }
   move_to(next)
-  @notice = explanation
+  notice.set(explanation)
 }
 
 pub live can_hint = pour.phase is :dry | :missed(_)
@@ -234,12 +215,12 @@ pub action pour_jugs() {
   skip if running
 
   if @urn.is_empty() { return }
-  @notice = none
+  notice.clear()
   @current.begin_pour()
   await pour.play()
 
   // A move that was refused during the pour mustn't hide how it ended.
-  @notice = none
+  notice.clear()
   if @current.phase != :won { return }
   progress.keep_win(@current)
   if @has_linked_urn { keep_urn() }

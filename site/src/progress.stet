@@ -1,7 +1,7 @@
 // What the browser keeps between visits. rules/records.stet says how that may change.
 import json
 import storage
-import ./game
+import ./notice
 import ./rules/attempt { Attempt }
 import ./rules/choice { Choice }
 import ./rules/records { Progress }
@@ -13,7 +13,7 @@ live saved = storage.slot(
   storage_key,
   Progress(),
   from_text: records.read,
-  on.outside_change: if damaged_text() is not none { game.warn_of_damage() },
+  on.outside_change: if damaged_text() is not none { notice.warn_of_damage() },
 )
 
 fn damaged_text() -> Text? {

@@ -49,12 +49,22 @@ pub fn if_put_on(bench: Bench) -> Text? {
   "It would make {describe_urn(bench.urn() + try bench.fitted_piece()).lower_ascii()}."
 }
 
+pub fn cannot_stack(mouth: Int) -> Text { "That ring won't join. It has no rim of {mouth}." }
+
+pub const cannot_flip = "Flipped there, its rims wouldn't join. Take it off first."
+
+pub const already_lifted = "That ring is on the board already."
+
 pub fn cannot_lift(count: Int, rim: Int) -> Text {
   if count == 1 {
     return "That ring won't join the piece. It has no rim of {rim}."
   }
 
   "Those rings won't join the piece. They have no rim of {rim} at either end."
+}
+
+pub fn cannot_put_on(mouth: Int) -> Text {
+  "The piece won't join the urn. It has no rim of {mouth} at either end."
 }
 
 pub fn while_building(bench: Bench, jugs: [Cups]) -> Text {
@@ -77,6 +87,8 @@ pub fn while_building(bench: Bench, jugs: [Cups]) -> Text {
 
   "{holds} No ring on the shelf has a rim of {mouth}."
 }
+
+pub fn while_pouring(jug: Size) -> Text { "Pouring the {jug_name(jug)}…" }
 
 pub fn miss(urn: [Ring], jugs: [Cups], jug: Size) -> Text {
   level = pouring.stop(jugs, jug)
@@ -106,6 +118,8 @@ pub fn win(is_potters_shape: Bool, found: Int, ways: Int) -> Text {
 
 pub fn broken_link(opened: Str) -> Text { "That link doesn't name a puzzle, so here is {opened}." }
 
+pub const unreadable_link = "That link's urn couldn't be read."
+
 pub fn linked_urn(would_replace_own: Bool) -> Text {
   welcome = "Here's the urn from the link."
   if not would_replace_own { return welcome }
@@ -114,8 +128,7 @@ pub fn linked_urn(would_replace_own: Bool) -> Text {
 
 pub fn with_damage_warning(notice: Text?) -> Text {
   warning = "Some of what was saved couldn't be read."
-  said = notice else return warning
-  if said.ends_with(warning) { said } else { "{said} {warning}" }
+  if notice is some(said) { "{said} {warning}" } else { warning }
 }
 
 pub fn hint(given: Hint, stacked: Int) -> Text {
