@@ -2,6 +2,7 @@
 import icons { Icon }
 import widgets/shortcuts
 import widgets/toasts
+import ./address  // Its task opens the puzzle.
 import ./commands
 import ./game
 import ./hand
@@ -98,7 +99,7 @@ view Tools() {
     <button
       class="ghost"
       aria-label="Start over"
-      disabled={game.urn.is_empty() and game.piece.is_empty()}
+      disabled={not game.has_begun}
       on.click={game.start_over()}
     >
       <Icon name={icons.rotate_ccw}/><span class="wide-only">"Start over"</span>

@@ -1,5 +1,4 @@
 // The puzzle that's being played, and the moves that the player can make in it.
-import router
 import extra/undo
 import ./notice
 import ./pour
@@ -7,7 +6,6 @@ import ./progress
 import ./rules/attempt { Attempt }
 import ./rules/bench { Bench, RingId }
 import ./rules/choice { Choice }
-import ./rules/link
 import ./rules/potter { Seed }
 import ./rules/solver
 import ./sound
@@ -22,39 +20,17 @@ pub live puzzle = @current.puzzle
 pub live bench = @current.bench
 pub live urn = @bench.urn()
 pub live piece = @bench.piece()
+pub live has_begun = not (@urn.is_empty() and @piece.is_empty())
+
+// Whether the urn and the piece are still a link's. Nothing is saved while they are, so that a look
+// at a friend's urn doesn't cost the player their own. A change to either ends it, as does a win.
+pub var is_only_looking = false
 
 // The seed of the next fresh pile. It's drawn ahead of time, so that a plain link can lead there.
 pub var next_seed: Seed = 0
 
-live linked_wheel = router.query("wheel") else ""
-live linked_board = router.query("board") else ""
-live has_linked_urn = not (@linked_wheel.is_empty() and @linked_board.is_empty())
-
-// The address says which puzzle is open, so that it can be shared, and Back works.
-task follow_address {
-  restart on router.url
-
-  // That's only ever make_address_plain's doing, so its puzzle is open already.
-  if router.arrival == :replaced { return }
-
-  was_damaged = progress.drop_damage()
-  code = router.query("urn") else ""
-  if choice.parse(code) is some(asked) {
-    open(asked)
-    if @has_linked_urn { show_linked_urn() }
-  } else {
-    open(progress.last_played() else Choice.numbered(1))
-    if not code.is_empty() { notice.set(words.broken_link(@puzzle.name)) }
-    make_address_plain()
-  }
-
-  if was_damaged { notice.warn_of_damage() }
-}
-
-fn make_address_plain() { router.replace("?urn={@chosen.code()}") }
-
 // A puzzle opens as it was left, or else with the urn that last won it.
-fn open(asked: Choice) {
+pub fn open(asked: Choice) {
   stop_pouring()
   wins = progress.wins(asked)
   @current = Attempt(
@@ -65,39 +41,35 @@ fn open(asked: Choice) {
   )
   @next_seed = Random.below(100_000)
   @history.clear()
-  notice.clear()
-  progress.keep_on_wheel(@current)
+  keep_as_own()
 }
 
-// This saves nothing, so that a look at a friend's urn doesn't cost the player their own.
-fn show_linked_urn() {
-  linked = link.bench_from(@puzzle.pile, @linked_wheel, @linked_board) else {
-    notice.set(words.unreadable_link)
-    make_address_plain()
-    return
-  }
-
-  has_begun = not (@urn.is_empty() and @piece.is_empty())
-  if has_begun and linked != @bench { @history.record(@bench) }
-  notice.set(words.linked_urn(has_begun and changes_urn_or_piece(linked)))
-  @current.rearrange(linked)
+// Sets out a link's rings over the player's own, which Undo brings back.
+pub fn look_at(take linked: Bench) {
+  if @has_begun and linked != @bench { @history.record(@bench) }
+  @is_only_looking = true
+  show(linked)
 }
 
 // Rings that are just alike count as the same, as they do in what's saved.
-fn changes_urn_or_piece(next: Bench) -> Bool { next.urn() != @urn or next.piece() != @piece }
-
-// Any link has to leave the address, or a reload would put its urn back in place of this one.
-fn keep_urn() {
-  progress.keep_on_wheel(@current)
-  if @has_linked_urn { make_address_plain() }
-}
+pub fn changes_urn_or_piece(next: Bench) -> Bool { next.urn() != @urn or next.piece() != @piece }
 
 fn show(take next: Bench) {
-  is_only_looking = @has_linked_urn and not changes_urn_or_piece(next)
-  notice.clear()
   @current.rearrange(next)
   if @current.phase == :dry { stop_pouring() }
-  if not is_only_looking { keep_urn() }
+}
+
+fn keep_as_own() {
+  @is_only_looking = false
+  progress.keep_on_wheel(@current)
+}
+
+// What every move comes to, and Undo too.
+fn play(take next: Bench) {
+  is_own = not @is_only_looking or changes_urn_or_piece(next)
+  notice.clear()
+  show(next)
+  if is_own { keep_as_own() }
 }
 
 fn move_to(take next: Bench) {
@@ -108,7 +80,7 @@ fn move_to(take next: Bench) {
     sound.clink(lowest)
   }
 
-  show(next)
+  play(next)
 }
 
 fn refuse(reason: Str) {
@@ -194,7 +166,7 @@ pub live can_undo = @history.can_undo()
 
 pub fn undo_move() {
   var earlier = @bench
-  if @history.undo(edit earlier) { show(earlier) }
+  if @history.undo(edit earlier) { play(earlier) }
 }
 
 // Makes one move toward a win, which can be undone like any other.
@@ -223,7 +195,7 @@ pub action pour_jugs() {
   notice.clear()
   if @current.phase != :won { return }
   progress.keep_win(@current)
-  if @has_linked_urn { keep_urn() }
+  if @is_only_looking { keep_as_own() }
 }
 
 // pour.stet takes these two steps, each at its time.
