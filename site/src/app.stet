@@ -7,6 +7,7 @@ import ./commands
 import ./game
 import ./hand
 import ./message
+import ./moves
 import ./pictures/cutaway { Glazes }
 import ./pour
 import ./progress
@@ -100,11 +101,11 @@ view Tools() {
       class="ghost"
       aria-label="Start over"
       disabled={not game.has_begun}
-      on.click={game.start_over()}
+      on.click={moves.start_over()}
     >
       <Icon name={icons.rotate_ccw}/><span class="wide-only">"Start over"</span>
     </button>
-    <button class="ghost" disabled={not game.can_hint} on.click={game.take_hint()}>
+    <button class="ghost" disabled={not moves.can_hint} on.click={moves.take_hint()}>
       <Icon name={icons.lightbulb}/>"Hint"
     </button>
   </div>

@@ -1,6 +1,7 @@
 // The keyboard's shortcuts.
 import widgets/shortcuts { Command }
 import ./game
+import ./moves
 
 pub type Action = pour | flip_top | take_off_top | lift_top | put_on | turn_over | undo | hint
 
@@ -18,12 +19,12 @@ pub const all: List<Command<Action>> = [
 pub fn run(command: Action) {
   match command {
     :pour => game.pour_jugs()
-    :flip_top => game.flip(game.bench.stack.last() else return)
-    :take_off_top => game.take_off(game.bench.stack.last() else return)
-    :lift_top => game.lift(game.bench.stack.last() else return)
-    :put_on => game.put_on()
-    :turn_over => game.turn_over()
+    :flip_top => moves.flip(game.bench.stack.last() else return)
+    :take_off_top => moves.take_off(game.bench.stack.last() else return)
+    :lift_top => moves.lift(game.bench.stack.last() else return)
+    :put_on => moves.put_on()
+    :turn_over => moves.turn_over()
     :undo => game.undo_move()
-    :hint => game.take_hint()
+    :hint => moves.take_hint()
   }
 }

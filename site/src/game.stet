@@ -1,15 +1,12 @@
-// The puzzle that's being played, and the moves that the player can make in it.
+// The puzzle that's being played. Every change to it comes through here, where it's saved.
 import extra/undo
 import ./notice
 import ./pour
 import ./progress
 import ./rules/attempt { Attempt }
-import ./rules/bench { Bench, RingId }
+import ./rules/bench { Bench }
 import ./rules/choice { Choice }
 import ./rules/potter { Seed }
-import ./rules/solver
-import ./sound
-import ./words
 
 pub var current = Attempt(Choice.numbered(1), [], [])
 var history = undo.History<Bench>.new()
@@ -72,94 +69,9 @@ fn play(take next: Bench) {
   if is_own { keep_as_own() }
 }
 
-fn move_to(take next: Bench) {
+pub fn move_to(take next: Bench) {
   if next != @bench { @history.record(@bench) }
-  if next.urn() != @urn and next.urn().last() is some(top) {
-    sound.clink(top)
-  } else if next.piece() != @piece and next.piece().first() is some(lowest) {
-    sound.clink(lowest)
-  }
-
   play(next)
-}
-
-fn refuse(reason: Str) {
-  sound.thud()
-  notice.set(reason)
-}
-
-pub fn add(id: RingId) {
-  var next = @bench
-  if next.add(id) {
-    move_to(next)
-  } else if @bench.mouth() is some(mouth) {
-    refuse(words.cannot_stack(mouth))
-  }
-}
-
-pub fn flip(id: RingId) {
-  var next = @bench
-  if next.flip(id) { move_to(next) } else { refuse(words.cannot_flip) }
-}
-
-// The rings over it come off too.
-pub fn take_off(id: RingId) {
-  var next = @bench
-  next.cut_down_to(@bench.stack.find(id) else return)
-  move_to(next)
-}
-
-pub fn lift(id: RingId) {
-  var next = @bench
-  if next.lift(id) {
-    move_to(next)
-  } else if @bench.board.has(id) {
-    refuse(words.already_lifted)
-  } else if @bench.underside() is some(rim) {
-    refuse(words.cannot_lift(@bench.lifted_with(id).size, rim))
-  }
-}
-
-pub fn put_on() {
-  if @piece.is_empty() { return }
-  var next = @bench
-  if next.put_on() {
-    move_to(next)
-  } else if @bench.mouth() is some(mouth) {
-    refuse(words.cannot_put_on(mouth))
-  }
-}
-
-pub fn turn_over() {
-  if @piece.is_empty() { return }
-  var next = @bench
-  next.turn_over()
-  move_to(next)
-}
-
-// The rings under it in the piece go back too.
-fn return_to_shelf(id: RingId) {
-  var next = @bench
-  next.return_lowest((@bench.board.find(id) else return) + 1)
-  move_to(next)
-}
-
-// What a click or a tap on a ring does, wherever it's drawn.
-pub fn pick(id: RingId) {
-  if @bench.stack.has(id) {
-    take_off(id)
-  } else if @bench.board.has(id) {
-    return_to_shelf(id)
-  } else {
-    add(id)
-  }
-}
-
-pub fn start_over() {
-  var next = @bench
-  next.cut_down_to(0)
-  next.clear_board()
-  move_to(next)
 }
 
 pub live can_undo = @history.can_undo()
@@ -169,18 +81,6 @@ pub fn undo_move() {
   if @history.undo(edit earlier) { play(earlier) }
 }
 
-// Makes one move toward a win, which can be undone like any other.
-pub fn take_hint() {
-  if not @can_hint { return }
-  hint = solver.hint(@bench, @puzzle.jugs)
-  explanation = words.hint(hint, @urn.size)
-  var next = @bench
-  if not solver.follow(hint, edit next) { panic("a hint's move was refused") }
-  move_to(next)
-  notice.set(explanation)
-}
-
-pub live can_hint = pour.phase is :dry | :missed(_)
 pub live can_pour = not @urn.is_empty() and not pour_jugs.running
 
 pub action pour_jugs() {

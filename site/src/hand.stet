@@ -3,6 +3,7 @@ import browser
 import page
 import extra/sortable/dragging
 import ./game
+import ./moves
 import ./rules/bench { RingId }
 import ./rules/ring { Ring }
 
@@ -98,13 +99,13 @@ fn follow() {
 fn put_down() {
   @has_just_dropped = true
   id = in_pile(@carried_id.take()) else return
-  if @tap is some(tap) { return game.pick(tap.ring else return) }
+  if @tap is some(tap) { return moves.pick(tap.ring else return) }
   is_in_piece = game.bench.board.has(id)
   match @carried_over {
-    :wheel if is_in_piece => game.put_on()
-    :wheel => if game.bench.is_on_shelf(id) { game.add(id) }
-    :board => if not is_in_piece { game.lift(id) }
-    :elsewhere => game.take_off(id)
+    :wheel if is_in_piece => moves.put_on()
+    :wheel => if game.bench.is_on_shelf(id) { moves.add(id) }
+    :board => if not is_in_piece { moves.lift(id) }
+    :elsewhere => moves.take_off(id)
   }
 }
 

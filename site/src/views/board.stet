@@ -1,6 +1,7 @@
 // The board beside the wheel, and the piece that stands on it.
 import ../game
 import ../hand
+import ../moves
 import ../pictures/cutaway { Cutaway, RimStamp }
 import ../pictures/gauge
 import ../pictures/profile
@@ -43,11 +44,11 @@ pub view Board() {
         on.pointerleave={hand.point_at_put_on(false)}
         on.focus={hand.point_at_put_on(true)}
         on.blur={hand.point_at_put_on(false)}
-        on.click={game.put_on()}
+        on.click={moves.put_on()}
       >
         "Put on"
       </button>
-      <button class="plain" aria-disabled={game.piece.is_empty()} on.click={game.turn_over()}>
+      <button class="plain" aria-disabled={game.piece.is_empty()} on.click={moves.turn_over()}>
         "Turn over"
       </button>
     </div>
@@ -64,7 +65,7 @@ view Piece() {
         class="piece-ring"
         role="presentation"
         transform="translate(0 {-profile.height(game.piece[..at])})"
-        on.click={game.pick(id)}
+        on.click={moves.pick(id)}
         on.pointerdown={
           event.stop_propagation()
           hand.press(id, event)

@@ -2,6 +2,7 @@
 // stage's zoom, so that they can always be read.
 import ../game
 import ../hand
+import ../moves
 import ../pictures/cutaway { Cutaway, Cutaways, RimStamp }
 import ../pictures/profile
 import ../pictures/tags { Tag }
@@ -23,7 +24,7 @@ pub view OpenUrn(zoom: F64, enlarged: F64) {
       <g
         class="stacked-ring"
         role="presentation"
-        on.click={game.pick(id)}
+        on.click={moves.pick(id)}
         on.pointerdown={hand.press(id, event)}
       >
         <Cutaway ring={game.urn[at]}/>

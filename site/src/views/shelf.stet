@@ -2,6 +2,7 @@
 import icons { Icon }
 import ../game
 import ../hand
+import ../moves
 import ../pictures/cutaway { Cutaway, RimStamp }
 import ../pictures/profile
 import ../rules/bench { RingId }
@@ -29,7 +30,7 @@ view Place(id: RingId, ring: Ring) {
       on.pointerdown={hand.press(id, event)}
       on.pointerenter={if not event.touch { hand.point_at(id) }}
       on.pointerleave={hand.point_at(none)}
-      on.click={game.pick(id)}
+      on.click={moves.pick(id)}
     >
       <RingCard
         key={ring}
@@ -51,7 +52,7 @@ view Place(id: RingId, ring: Ring) {
         aria-label="Flip ring {id + 1}"
         on.click={
           if game.bench.can_flip(id) { @has_flipped = true }
-          game.flip(id)
+          moves.flip(id)
         }
       >
         <Icon name={icons.arrow_up_down}/>
@@ -61,7 +62,7 @@ view Place(id: RingId, ring: Ring) {
       class="plain lift"
       class.stuck={@is_lifted}
       aria-label="Lift ring {id + 1}"
-      on.click={game.lift(id)}
+      on.click={moves.lift(id)}
     >
       "Lift"
     </button>
