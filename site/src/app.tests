@@ -1,6 +1,6 @@
 import test_tabs { css, open_tab }
-import ./playing { message, open_with, stack }
 import ./rules/collection
+import ./testing/playing { message, open_with, stack }
 
 with test_tabs
 

@@ -1,5 +1,5 @@
 import test_tabs { css, open_tab, wait }
-import ./playing { message, pour_all, stack }
+import ./testing/playing { message, pour_all, stack }
 
 with test_tabs
 

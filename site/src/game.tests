@@ -1,5 +1,5 @@
 import test_tabs { css, open_tab }
-import ./playing { figures, lift_each, lines, message, piece_is, pour_all, share, stack }
+import ./testing/playing { figures, lift_each, lines, message, piece_is, pour_all, share, stack }
 
 with test_tabs
 

@@ -1,8 +1,8 @@
 import test_tabs { BrowserTab, becomes_true, css, open_tab, wait }
-import ./playing {
+import ./rules/collection
+import ./testing/playing {
   lift_each, lines, message, open_on_touch_screen, open_with, piece_is, share, stack,
 }
-import ./rules/collection
 
 with test_tabs
 

@@ -1,6 +1,6 @@
 import test_tabs { css, open_tab, role, wait }
-import ./playing { empty_jugs, message, open_with, pour_all, stack }
 import ./rules/collection
+import ./testing/playing { empty_jugs, message, open_with, pour_all, stack }
 
 with test_tabs
 

@@ -1,8 +1,10 @@
 import json
 import test_tabs { BrowserTab, css, open_tab, wait }
-import ./playing { figures, lift_each, lines, message, open_with, piece_is, pour_all, share, stack }
 import ./rules/collection
 import ./rules/records { SavedUrn }
+import ./testing/playing {
+  figures, lift_each, lines, message, open_with, piece_is, pour_all, share, stack,
+}
 
 with test_tabs
 

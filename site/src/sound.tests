@@ -1,5 +1,5 @@
 import test_tabs { open_tab }
-import ./playing { pour_all, stack }
+import ./testing/playing { pour_all, stack }
 
 test "the sound stays off once it has been turned off" with test_tabs {
   tab = open_tab("/")

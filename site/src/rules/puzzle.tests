@@ -1,4 +1,4 @@
-import ../views/calipers
+import ../testing/calipers
 import ./potter { PileSize }
 import ./solver
 

@@ -1,10 +1,10 @@
 import test_tabs { BrowserTab, css, open_tab, wait }
-import ../playing {
+import ../rules/collection
+import ../testing/calipers
+import ../testing/playing {
   empty_jugs, figures, lift_each, lines, message, open_with, piece_is, pour_all, stack,
 }
-import ../rules/collection
-import ./calipers
-import ./reading { corners, nth, numbers }
+import ../testing/reading { corners, nth, numbers }
 
 with test_tabs
 

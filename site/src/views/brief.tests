@@ -1,6 +1,6 @@
 import test_tabs { BoundingBox, css, open_tab }
 import ../rules/choice { Choice }
-import ./reading { nth, numbers }
+import ../testing/reading { nth, numbers }
 
 with test_tabs
 

@@ -1,5 +1,5 @@
 import test_tabs { css, open_tab, role }
-import ../playing { open_with, pour_all, stack }
+import ../testing/playing { open_with, pour_all, stack }
 
 with test_tabs
 

@@ -2,11 +2,11 @@
 // test/colors.sh runs them. They're marked browser_only so that a plain `stet test`, which may not
 // start read_pixels.mjs, leaves them out.
 import test_tabs { BrowserTab, becomes_true, browser_only, css, open_tab, wait }
-import ../playing { lift_each, message, pour_all, stack }
-import ./pixels { Pixel, Screenshots, pixels_in }
+import ../testing/pixels { Pixel, Screenshots, pixels_in }
+import ../testing/playing { lift_each, message, pour_all, stack }
 
 with test_tabs
-with Screenshots = process("read_pixels.mjs")
+with Screenshots = process("../testing/read_pixels.mjs")
 
 table Color | r: Int | g: Int | b: Int {
   honey     | 242    | 177    | 52

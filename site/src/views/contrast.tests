@@ -1,10 +1,10 @@
 // test/high_contrast.sh runs these in Chromium's high-contrast themes.
 import test_tabs { BoundingBox, BrowserTab, browser_only, css, open_blank_tab, wait }
-import ../playing { pour_all }
-import ./pixels { Pixel, Screenshots, pixels_in }
+import ../testing/pixels { Pixel, Screenshots, pixels_in }
+import ../testing/playing { pour_all }
 
 with test_tabs
-with Screenshots = process("read_pixels.mjs")
+with Screenshots = process("../testing/read_pixels.mjs")
 
 // This and `contrast` are as WCAG defines them.
 fn luminance(pixel: Pixel) -> F64 {

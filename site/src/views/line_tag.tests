@@ -1,8 +1,8 @@
 import test_tabs { BoundingBox, BrowserTab, css, wait }
-import ../playing { lines, message, open_on_touch_screen, open_with, pour_all }
 import ../rules/collection
-import ./calipers
-import ./reading { corners, nth }
+import ../testing/calipers
+import ../testing/playing { lines, message, open_on_touch_screen, open_with, pour_all }
+import ../testing/reading { corners, nth }
 
 test "a tag turns green only once its jug is empty, and the liquid is at its line" with test_tabs {
   urn = collection.numbered(3).design

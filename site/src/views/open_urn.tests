@@ -1,9 +1,9 @@
-// These read back the urn that's being built, and measure it with calipers.tests.
+// These read back the urn that's being built, and measure it with testing/calipers.tests.
 import test_tabs { css }
-import ../playing { open_with }
 import ../rules/collection { urn_count }
-import ./calipers
-import ./reading { corners, nth, numbers }
+import ../testing/calipers
+import ../testing/playing { open_with }
+import ../testing/reading { corners, nth, numbers }
 
 with test_tabs
 

@@ -1,8 +1,8 @@
 import test_tabs { becomes_true, css }
-import ../playing { message, open_with }
 import ../rules/collection
-import ./calipers
-import ./reading { attribute, nth, numbers }
+import ../testing/calipers
+import ../testing/playing { message, open_with }
+import ../testing/reading { attribute, nth, numbers }
 
 with test_tabs
 

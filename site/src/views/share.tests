@@ -1,8 +1,8 @@
 import test_tabs { BrowserTab, becomes_true, css, open_tab, wait }
-import ../playing {
+import ../rules/collection
+import ../testing/playing {
   figures, lift_each, lines, message, open_with, piece_is, pour_all, share, stack,
 }
-import ../rules/collection
 
 with test_tabs
 

@@ -1,8 +1,8 @@
 import test_tabs { css, open_tab }
-import ../playing { lift_each, message, open_with, stack }
 import ../rules/choice
 import ../rules/collection
-import ./reading { attribute, nth }
+import ../testing/playing { lift_each, message, open_with, stack }
+import ../testing/reading { attribute, nth }
 
 with test_tabs
 

@@ -1,11 +1,11 @@
 // These read the drawing back. A ring is 5 × cups ÷ (its mean squared width) units high, a unit is
 // 40 in the picture, and a level is rounded down to a two-hundredth of its ring.
 import test_tabs { BrowserTab, css, open_tab }
-import ../playing { message, open_with, pour_all, stack }
 import ../rules/collection { urn_count }
 import ../rules/ring { Ring }
-import ./calipers
-import ./reading { attribute, corners, nth, numbers }
+import ../testing/calipers
+import ../testing/playing { message, open_with, pour_all, stack }
+import ../testing/reading { attribute, corners, nth, numbers }
 
 with test_tabs
 

@@ -1,8 +1,8 @@
 import math { pi }
 import test_tabs { BrowserTab, css, wait }
-import ../playing { open_with }
 import ../rules/collection
-import ./reading { nth, numbers }
+import ../testing/playing { open_with }
+import ../testing/reading { nth, numbers }
 
 with test_tabs
 

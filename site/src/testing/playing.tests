@@ -1,7 +1,7 @@
 // Steps that the page tests share.
 import json
 import test_tabs { BrowserTab, becomes_true, css, open_blank_tab, open_tab }
-import ./rules/ring { Ring }
+import ../rules/ring { Ring }
 
 // Opens a puzzle with this urn and piece left in it, and the urn perhaps saved as a win too. The
 // sound is off, so that the test can stay in the simulated browser, which is quicker.
