@@ -8,7 +8,7 @@ import ./rules/choice { Choice }
 import ./rules/link
 import ./words
 
-live code = router.query("urn") else ""
+live asked_code = router.query("urn") else ""
 live wheel = router.query("wheel") else ""
 live board = router.query("board") else ""
 live has_lists = not (@wheel.is_empty() and @board.is_empty())
@@ -25,7 +25,7 @@ task follow_address {
 
   // The lists stay just as long as their urn is only being looked at. After that, a reload would
   // put it back in place of the player's.
-  if @has_lists or choice.parse(@code) is none {
+  if @has_lists or choice.parse(@asked_code) is none {
     await until not game.is_only_looking
     router.replace("?urn={game.chosen.code()}")
   }
@@ -33,9 +33,9 @@ task follow_address {
 
 // Returns what there is to say about it.
 fn open_what_it_names() -> Text? {
-  asked = choice.parse(@code) else {
+  asked = choice.parse(@asked_code) else {
     game.open(progress.last_played() else Choice.numbered(1))
-    return if @code.is_empty() { none } else { words.broken_link(game.puzzle.name) }
+    return if @asked_code.is_empty() { none } else { words.broken_link(game.puzzle.name) }
   }
 
   game.open(asked)

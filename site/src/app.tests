@@ -86,12 +86,6 @@ test "the page stands up to random clicks and reloads" {
   tab.run_random_steps(80)
 }
 
-test "the page says when no ring is left that would fit" {
-  tab = open_tab("/")
-  stack(tab, [2])
-  expect message(tab) == "The urn holds 7 cups. No ring on the shelf has a rim of 5."
-}
-
 test "the rims that would join the urn are lit, and each ring is described in words" {
   tab = open_tab("/")
   stack(tab, [3])

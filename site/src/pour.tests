@@ -156,3 +156,30 @@ test "the urn stands still for someone who has asked for less motion" {
   wait(1s)
   expect before is not none and tab.attribute(css(".wheel-mark:first-child"), "cx") == before
 }
+
+test "leaving during a pour wins neither puzzle" {
+  tab = open_tab("/")
+  stack(tab, [1, 3, 2])
+  pour_all(tab)
+  tab.click("Next urn")
+  stack(tab, [1])
+  tab.click("Pour")
+  tab.back()
+  wait(10s)
+  expect message(tab) == "It measures true, just as the potter meant."
+  tab.forward()
+  expect tab.count(css(".fired")) == 0 and tab.count(css(".band")) == 0
+}
+
+test "a puzzle can be poured at once, though the last was left in mid-stream" {
+  tab = open_with("1", collection.numbered(1).design, has_won: true)
+  tab.click("Next urn")
+  for _ in 0..3 { tab.press("h") }
+  tab.press("p")
+  wait(600ms)
+  expect tab.count(css(".stream")) == 1
+  tab.back()
+  expect tab.is_enabled("Pour")
+  tab.press("p")
+  expect message(tab) == "Pouring the honey jug…" and tab.count(css(".stream")) == 0
+}
