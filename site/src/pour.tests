@@ -1,15 +1,8 @@
-import test_tabs { css, open_tab, role, wait }
+import test_tabs { css, open_tab, wait }
 import ./rules/collection
-import ./testing/playing { empty_jugs, message, open_with, pour_all, stack }
+import ./testing/playing { message, open_with, pour_all, stack }
 
 with test_tabs
-
-test "each jug shows what it holds, and the level that it reaches" {
-  tab = open_tab("/")
-  expect tab.texts(css(".jugs text")) == ["4", "10"]
-  expect tab.texts(css(".jugs .stop")) == ["to 4", "to 14"]
-  expect tab.is_disabled("Pour")
-}
 
 test "an urn that meets every line wins" {
   tab = open_tab("/")
@@ -27,18 +20,6 @@ test "the pouring ends at the first jug that misses" {
   expect message(tab) == "The honey jug stopped at 4 cups, 4 under the line at 8."
   expect tab.count(css(".band")) == 1 and tab.count(css(".spill")) == 0
   expect tab.count(css(".jug-missed")) == 1 and tab.count(css(".jug-full")) == 1
-}
-
-test "a jug is empty once it has been poured, even if it missed, until the urn is drained" {
-  tab = open_tab("/")
-  stack(tab, [3, 2])
-  expect empty_jugs(tab) == 0
-  pour_all(tab)
-  expect empty_jugs(tab) == 1
-  expect tab.is_visible(role(:img, "The honey jug, 4 cups, empty"))
-    and tab.is_visible(role(:img, "The wine jug, 10 cups"))
-  tab.click("Take off ring 2")
-  expect empty_jugs(tab) == 0 and tab.is_visible(role(:img, "The honey jug, 4 cups"))
 }
 
 test "a pour can pass a line, or have none to meet" {

@@ -4,6 +4,15 @@ import ../testing/reading { nth, numbers }
 
 with test_tabs
 
+test "the bare wheel says where the lines have to be, and the urn says where they are" {
+  tab = open_tab("/?urn=3")
+  expect tab.texts(css(".brief .levels")) == ["3, 10 and 21 cups"]
+  expect tab.texts(css(".sketch text")) == ["3", "10", "21"]
+  for _ in 0..3 { tab.press("h") }
+  expect tab.count(css(".brief")) == 0
+  expect tab.name_of(css(".stage")) == "An urn of 3 rings, with lines at 3 and 10 cups"
+}
+
 test "a small jug's tag doesn't cover the number under it in the sketch" {
   tab = open_tab("/?urn=large-361")
   expect tab.texts(css(".level text"))[..2] == ["15", "17"]

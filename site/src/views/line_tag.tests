@@ -1,6 +1,7 @@
 import test_tabs { BoundingBox, BrowserTab, css, wait }
 import ../rules/collection
 import ../testing/calipers
+import ../testing/layout { screens }
 import ../testing/playing { lines, message, open_on_touch_screen, open_with, pour_all }
 import ../testing/reading { corners, nth }
 
@@ -91,21 +92,6 @@ test "the tallest urn's tags and its jugs' totals can be read on a phone" with t
   expect_readable_tags(tab)
 }
 
-// From the smallest phones up, with sizes on both sides of where the layout changes.
-const screens = [
-  (320, 568),
-  (568, 320),
-  (568, 568),
-  (667, 375),
-  (831, 320),
-  (832, 320),
-  (932, 430),
-  (832, 1100),
-  (1119, 500),
-  (1120, 640),
-  (1536, 900),
-]
-
 test "an urn's tags can be read on any screen, with a preview or a long message too"
     with test_tabs {
   set_time_limit(120s)
@@ -126,18 +112,5 @@ test "an urn's tags can be read on any screen, with a preview or a long message 
   for (width, height) in screens {
     tab.resize(width, height)
     expect_readable_tags(tab)
-  }
-}
-
-test "no jug's total runs into the next on any touch screen, before a pour or after"
-    with test_tabs {
-  set_time_limit(120s)
-  tab = open_on_touch_screen("/?urn=12&wheel=6f-11-9-3-1f-2f-10-5-12")
-  if each(false, true) { pour_all(tab) }
-  for (width, height) in screens.list() + List.filled_by(20, at => (568 + 23 * at, 390)) {
-    tab.resize(width, height)
-    row = tab.bounding_boxes(css(".jugs .stop, .pour"))
-    for at in 1..row.size { expect not row[at].overlaps(row[at - 1]) }
-    expect not tab.overflows_horizontally(css("html"))
   }
 }

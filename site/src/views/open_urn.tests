@@ -1,11 +1,18 @@
 // These read back the urn that's being built, and measure it with testing/calipers.tests.
-import test_tabs { css }
+import test_tabs { css, open_tab }
 import ../rules/collection { urn_count }
 import ../testing/calipers
-import ../testing/playing { open_with }
+import ../testing/playing { open_with, stack }
 import ../testing/reading { corners, nth, numbers }
 
 with test_tabs
+
+test "the urn shows its mouth, and the cups under each line" {
+  tab = open_tab("/")
+  stack(tab, [1, 3, 2])
+  expect tab.texts(css(".line-tag")) == ["4", "14"]
+  expect tab.texts(css(".stage .rim-stamp")) == ["5"]
+}
 
 test "each ring stands on all those under it, and has its own wall" {
   number = each(1..=urn_count)

@@ -6,6 +6,24 @@ import ../testing/reading { attribute, nth }
 
 with test_tabs
 
+test "each ring shows its rims, and its cups over and under its line" {
+  tab = open_tab("/")
+  expect tab.texts(css(".shelf .rim-stamp")) == ["4", "3", "5", "4", "4", "4"]
+  expect tab.texts(css(".shelf .cups")) == ["2", "4", "5", "2", "6"]
+
+  tab.click("Flip ring 1")
+  expect tab.texts(css(".shelf .rim-stamp")) == ["3", "4", "5", "4", "4", "4"]
+  expect tab.texts(css(".shelf .cups")) == ["4", "2", "5", "2", "6"]
+}
+
+test "the rims that would join the urn are lit, and each ring is described in words" {
+  tab = open_tab("/")
+  stack(tab, [3])
+  expect tab.texts(css(".shelf .lit")) == ["4", "4"]
+  expect tab.attribute("Stack ring 1", "aria-description")
+    == "Rim 3 below and 4 above. It holds 6 cups, and has a line 4 up."
+}
+
 // The page runs as JavaScript, and choice.tests pins the puzzles as native code.
 test "an address shows its puzzle's own jugs and rings, in their order" {
   code = each("12", "small-0", "medium-2027", "large-2027", "large-99999")
