@@ -1,6 +1,5 @@
 // Which puzzle an address opens. linked_urn.tests has the addresses that list an urn or a piece.
-import test_tabs { css, open_tab, wait }
-import ./rules/collection
+import test_tabs { css, open_tab }
 import ./testing/playing { message, open_with, pour_all, stack }
 
 with test_tabs
@@ -47,26 +46,6 @@ test "a broken link names the fresh pile that opens, or the first urn if none ha
   expect message(tab) == "That link doesn't name a puzzle, so here is The Beaker."
   for address in ["/?urn=small-0", "/?urn=small-"] { tab.visit(address) }
   expect message(tab) == "That link doesn't name a puzzle, so here is Pile No. 0."
-}
-
-test "the word about a broken link stays until a move, a hint, a pour or another puzzle" {
-  tab = open_with("1", collection.numbered(1).design[..1])
-  tab.visit("/?urn=%")
-  for button in ["Cabinet", "Close", "Turn the sound on", "Turn the sound off"] {
-    tab.click(button)
-  }
-
-  wait(1m)
-  expect message(tab) == "That link doesn't name a puzzle, so here is The Beaker."
-
-  each(tab.press("f"), tab.press("h"), tab.press("p"), {
-    tab.click("Cabinet")
-    tab.click(css(".cabinet li:nth-child(2) a"))
-    expect message(tab) == "Pick a ring from the shelf to begin the urn."
-    tab.back()
-  })
-
-  expect not message(tab).contains("link")
 }
 
 // What can happen to a puzzle's code on its way to a friend.

@@ -1,8 +1,10 @@
 // What the page does with a damaged save.
-import test_tabs { BrowserTab, css, open_tab, wait }
+import test_tabs { css, open_tab }
 import ./rules/collection
-import ./testing/playing { lift_each, lines, message, open_with, pour_all, share, stack }
-import ./testing/sentences { damage_warning, link_apology, link_warning, link_welcome }
+import ./testing/playing {
+  damage, lift_each, lines, message, open_olive_jar, open_with, pour_all, share, stack,
+}
+import ./testing/sentences { damage_warning, link_warning }
 
 with test_tabs
 
@@ -29,13 +31,6 @@ test "a damaged urn is dropped alone, and the page says so once" {
   }
 }
 
-// Changes the one place in what's saved that has this text, while the page isn't listening.
-fn damage(tab: BrowserTab, whole: Str, damaged: Str) {
-  kept = tab.stored(:local, "measuring-urn") else ""
-  expect kept.split_text(whole).list().size == 2
-  tab.store(:local, "measuring-urn", kept.replace(whole, damaged), is_heard: false)
-}
-
 test "a save that can't be read at all starts the game again, and the page says so" {
   tab = open_with("1", collection.numbered(1).design, has_won: true)
   broken_link = "That link doesn't name a puzzle, so here is The Beaker."
@@ -44,14 +39,6 @@ test "a save that can't be read at all starts the game again, and the page says 
   tab.visit("/?urn=13")
   expect tab.texts(css("h2")) == ["The Beaker"] and tab.count(css(".stacked-ring, .fired")) == 0
   expect tab.texts(css(".tally")) == ["0/12"] and message(tab) == said
-}
-
-// The Olive Jar has been won, and then had its top ring lifted to the board and two rings taken
-// off.
-fn open_olive_jar() -> BrowserTab {
-  tab = open_with("4", collection.numbered(4).design, has_won: true)
-  for key in ["l", "backspace", "backspace"] { tab.press(key) }
-  tab
 }
 
 test "of one puzzle's urn, piece and win, only the one that's damaged goes" {
@@ -73,23 +60,6 @@ test "of one puzzle's urn, piece and win, only the one that's damaged goes" {
     tab.reload()
     expect not message(tab).contains(damage_warning)
   }
-}
-
-test "the warning follows any word about a link, until a move, a hint, a pour or another puzzle" {
-  tab = open_olive_jar()
-  damage(tab, `"wins":[`, `"wins":[0,`)
-  (list, said) = each(("2f&board=5", link_welcome), ("x", link_apology))
-  tab.visit("/?urn=4&wheel={list}")
-  for button in ["Share", "Cabinet", "Close"] { tab.click(button) }
-  wait(1m)
-  expect message(tab) == "{said} {damage_warning}"
-
-  each(tab.press("f"), tab.press("h"), tab.press("p"), {
-    tab.click("Cabinet")
-    tab.click(css(".cabinet li:nth-child(2) a"))
-  })
-
-  expect not message(tab).contains(damage_warning)
 }
 
 test "a link's warning and the damage's are both given, and Undo clears them" {

@@ -1,5 +1,5 @@
 // Opening a link that lists an urn or a piece, and what becomes of the player's own.
-import test_tabs { BrowserTab, css, open_tab, wait }
+import test_tabs { BrowserTab, css, open_tab }
 import ./rules/collection
 import ./testing/playing { figures, lines, message, open_with, piece_is, pour_all, share, stack }
 import ./testing/sentences { link_apology, link_warning, link_welcome }
@@ -68,22 +68,6 @@ test "a link with no urn that can be read leaves the player's own on the wheel" 
   tab.visit("/?urn=3&{lists}")
   expect message(tab) == said and share(tab) == own_urn
   expect tab.stored(:local, "measuring-urn") == kept
-}
-
-test "the word about a link's urn stays until a move, a hint, a pour or another puzzle" {
-  tab = open_with("1", collection.numbered(1).design[..1])
-  (list, said) = each(("2", link_warning), ("x", link_apology))
-  tab.visit("/?urn=1&wheel={list}")
-  for button in ["Share", "Cabinet", "Close"] { tab.click(button) }
-  wait(1m)
-  expect message(tab) == said
-
-  each(tab.press("f"), tab.press("h"), tab.press("p"), {
-    tab.click("Cabinet")
-    tab.click(css(".cabinet li:nth-child(2) a"))
-  })
-
-  expect not message(tab).contains("link")
 }
 
 test "a link shows just its own rings, and a look at them or a missed pour costs the player nothing" {

@@ -1,6 +1,7 @@
 // Steps that the page tests share.
 import json
 import test_tabs { BrowserTab, becomes_true, css, open_blank_tab, open_tab }
+import ../rules/collection
 import ../rules/ring { Ring }
 
 // Opens a puzzle with this urn and piece left in it, and the urn perhaps saved as a win too. The
@@ -66,4 +67,19 @@ pub fn share(tab: BrowserTab) -> Text {
   tab.click("Share")
   (_, query) = (tab.copied() else "").cut('?')
   "?{query else panic("no link was copied")}"
+}
+
+// Changes the one place in what's saved that has this text, while the page isn't listening.
+pub fn damage(tab: BrowserTab, whole: Str, damaged: Str) {
+  kept = tab.stored(:local, "measuring-urn") else ""
+  expect kept.split_text(whole).list().size == 2
+  tab.store(:local, "measuring-urn", kept.replace(whole, damaged), is_heard: false)
+}
+
+// The Olive Jar has been won, and then had its top ring lifted to the board and two rings taken
+// off.
+pub fn open_olive_jar() -> BrowserTab {
+  tab = open_with("4", collection.numbered(4).design, has_won: true)
+  for key in ["l", "backspace", "backspace"] { tab.press(key) }
+  tab
 }
