@@ -1,5 +1,6 @@
 import test_tabs { BoundingBox, css, open_tab }
 import ../rules/choice { Choice }
+import ../testing/layout { expect_no_overlaps }
 import ../testing/reading { nth, numbers }
 
 with test_tabs
@@ -30,5 +31,5 @@ test "no tag in any puzzle's sketch covers another" (chosen: Choice) {
     BoundingBox { x: place[0], y: place[1], width: size[0], height: size[1] }
   })
 
-  for at, tag in tags { expect not tags[..at].any(lower => lower.overlaps(tag)) }
+  expect_no_overlaps(tags)
 }

@@ -1,6 +1,6 @@
 import test_tabs { css, open_tab, role }
 import ../rules/collection
-import ../testing/layout { screens }
+import ../testing/layout { expect_no_overlaps, screens }
 import ../testing/playing { empty_jugs, open_on_touch_screen, open_with, pour_all, stack }
 
 with test_tabs
@@ -24,25 +24,21 @@ test "a jug is empty once it has been poured, even if it missed, until the urn i
   expect empty_jugs(tab) == 0 and tab.is_visible(role(:img, "The honey jug, 4 cups"))
 }
 
-test "at any size, the page fits and no jug's level covers another's, before a pour and after" {
+test "on any screen, the page fits and no jug's total runs into another, before a pour or after" {
   set_time_limit(120s)
-  tab = open_with("12", collection.numbered(12).design, has_won: each(false, true))
-  for (width, height) in [(320, 568), (360, 640), (414, 896), (568, 320), (667, 375), (832, 600)] {
-    tab.resize(width, height)
-    expect not tab.overflows_horizontally(css("html"))
-    row = tab.bounding_boxes(css(".jugs .stop, .pour"))
-    for at, box in row { expect not row[..at].any(other => other.overlaps(box)) }
+  (is_touch_screen, has_won) = (each(false, true), each(false, true))
+  tab = if is_touch_screen {
+    open_on_touch_screen("/?urn=12&wheel=6f-11-9-3-1f-2f-10-5-12")
+  } else {
+    open_with("12", collection.numbered(12).design, has_won: has_won)
   }
-}
 
-test "no jug's total runs into the next on any touch screen, before a pour or after" {
-  set_time_limit(120s)
-  tab = open_on_touch_screen("/?urn=12&wheel=6f-11-9-3-1f-2f-10-5-12")
-  if each(false, true) { pour_all(tab) }
-  for (width, height) in screens.list() + List.filled_by(20, at => (568 + 23 * at, 390)) {
+  if is_touch_screen and has_won { pour_all(tab) }
+
+  // The row is tightest on a phone that's on its side.
+  for (width, height) in screens + List.filled_by(20, at => (568 + 23 * at, 390)) {
     tab.resize(width, height)
-    row = tab.bounding_boxes(css(".jugs .stop, .pour"))
-    for at in 1..row.size { expect not row[at].overlaps(row[at - 1]) }
     expect not tab.overflows_horizontally(css("html"))
+    expect_no_overlaps(tab.bounding_boxes(css(".jugs .stop, .pour")))
   }
 }

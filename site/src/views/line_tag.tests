@@ -1,7 +1,7 @@
 import test_tabs { BoundingBox, BrowserTab, css, wait }
 import ../rules/collection
 import ../testing/calipers
-import ../testing/layout { screens }
+import ../testing/layout { expect_inside, expect_no_overlaps, phones, screens }
 import ../testing/playing { lines, message, open_on_touch_screen, open_with, pour_all }
 import ../testing/reading { corners, nth }
 
@@ -60,11 +60,11 @@ fn expect_readable_tags(tab: BrowserTab) {
   texts = tab.bounding_boxes(css(".line-tag text"))
   pointers = tab.bounding_boxes(css(".line-tag path"))
   painted = tab.bounding_boxes(css(".stage .paint-level"))
+  expect_no_overlaps(tags)
   for at, tag in tags {
-    expect texts[at].height >= 11.0 and not tags[..at].any(other => other.overlaps(tag))
+    expect texts[at].height >= 11.0
     if at > 0 { expect middle(tag) < middle(tags[at - 1]) }
-    expect stage.x <= tag.x and tag.x + tag.width <= stage.x + stage.width
-    expect stage.y <= tag.y and tag.y + tag.height <= stage.y + stage.height
+    expect_inside(tag, stage)
     expect grown(pointers[at], 1.0).overlaps(tag)
     expect grown(pointers[at], 1.0).overlaps(grown(painted[at], stage.width / 30.0))
     expect pointers[at].y - 1.0 <= middle(painted[at]) <= pointers[at].y + pointers[at].height + 1.0
@@ -80,15 +80,12 @@ fn grown(box: BoundingBox, by: F64) -> BoundingBox {
   }
 }
 
-test "the tallest urn's tags and its jugs' totals can be read on a phone" with test_tabs {
+test "the tallest urn's tags can be read on a phone" with test_tabs {
   tab = open_on_touch_screen("/?urn=12&wheel=6f-11-9-3-1f-2f-10-5-12")
   tab.set_reduced_motion(true)
-  (width, height) = each((320, 568), (568, 320), (360, 640), (844, 390))
+  (width, height) = phones[each(0..phones.size)]
   tab.resize(width, height)
   expect lines(tab) == ["15", "24", "36", "49", "57", "64"]
-  expect not tab.overflows_horizontally(css("html"))
-  totals = tab.bounding_boxes(css(".jugs .stop"))
-  for at in 1..totals.size { expect not totals[at].overlaps(totals[at - 1]) }
   expect_readable_tags(tab)
 }
 

@@ -1,4 +1,5 @@
 import test_tabs { css, open_tab }
+import ../testing/layout { screens }
 
 with test_tabs
 
@@ -10,7 +11,8 @@ test "the help opens at its first rule on a phone" {
 }
 
 test "every dialog opens with its title in sight, at any size, and Escape closes it" {
-  (width, height) = each((320, 568), (568, 320), (1280, 500))
+  set_time_limit(120s)
+  (width, height) = screens[each(0..screens.size)]
   tab = open_tab("/?urn=12")
   tab.resize(width, height)
   for button in ["Cabinet", "How to play"] {

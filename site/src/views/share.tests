@@ -1,5 +1,6 @@
 import test_tabs { BrowserTab, becomes_true, css, open_tab, wait }
 import ../rules/collection
+import ../testing/layout { screens }
 import ../testing/playing { lift_each, lines, message, open_with, share, stack }
 import ../testing/sentences { link_welcome }
 
@@ -53,8 +54,9 @@ test "Share works during a pour and after a win, and disturbs neither" {
 }
 
 test "Share is in reach at any size" {
+  set_time_limit(120s)
   tab = open_tab("/?urn=10")
-  for (width, height) in [(320, 568), (568, 320), (667, 375), (832, 600), (1280, 800)] {
+  for (width, height) in screens {
     tab.resize(width, height)
     button = tab.bounding_box("Share")
     expect button.x + button.width <= F64(width) and not tab.overflows_horizontally(css("html"))

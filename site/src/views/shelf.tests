@@ -1,6 +1,7 @@
 import test_tabs { css, open_tab }
 import ../rules/choice
 import ../rules/collection
+import ../testing/layout { expect_no_overlaps, screens }
 import ../testing/playing { lift_each, message, open_with, stack }
 import ../testing/reading { attribute, nth }
 
@@ -74,13 +75,14 @@ test "each ring that's in use says where it is, and still shows its figures" {
 }
 
 test "a ring's buttons and its label are clear of each other, from 320 pixels wide" {
+  set_time_limit(120s)
   design = collection.numbered(12).design
   tab = open_with("12", design[..4], piece: design[4..])
-  for (width, height) in [(320, 568), (568, 320), (832, 600), (1280, 800)] {
+  for (width, height) in screens {
     tab.resize(width, height)
     boxes = tab.bounding_boxes(css(".flip, .lift, .whereabouts"))
     expect boxes.size == 10 + 12 + 9
-    for at, box in boxes { expect not boxes[..at].any(other => other.overlaps(box)) }
+    expect_no_overlaps(boxes)
   }
 }
 
