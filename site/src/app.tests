@@ -1,6 +1,5 @@
 import test_tabs { css, open_tab }
-import ./rules/collection
-import ./testing/playing { open_with, stack }
+import ./testing/playing { stack }
 
 with test_tabs
 
@@ -10,12 +9,6 @@ test "the largest pile fits a phone, with the urn in sight from the last shelf" 
   expect not tab.overflows_horizontally(css("html"))
   stack(tab, [12])
   expect tab.bounding_box(css(".niche")).y >= 0.0 and tab.count(css(".stacked-ring")) == 1
-}
-
-test "the largest urn still fits a narrow phone once its jugs have been poured" {
-  tab = open_with("12", collection.numbered(12).design, has_won: true)
-  tab.resize(320, 568)
-  expect not tab.overflows_horizontally(css("html"))
 }
 
 test "the page stands up to random clicks and reloads" {

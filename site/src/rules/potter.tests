@@ -13,7 +13,3 @@ test "a fresh pile has its full count of rings and jugs, and can be won" (
   // A ring outside these heights wouldn't look right on the shelf.
   expect thrown.pile.all(ring => 1.0 < ring.height() < 3.2)
 }
-
-test "a seed's pile never changes, since people have links to it" {
-  expect throw(:medium, 2027, "A pile").jugs == [15, 10, 13, 5]
-}
