@@ -6,27 +6,31 @@ import ./rules/attempt { Attempt }
 import ./rules/choice { Choice }
 import ./rules/records { Progress }
 import ./rules/ring { Ring }
+import ./rules/salvage
 
 const storage_key = "measuring-urn"
 
 live saved = storage.slot(
   storage_key,
   Progress(),
-  from_text: records.read,
-  on.outside_change: if damaged_text() is not none { notice.warn_of_damage() },
+  from_text: progress_in,
+  on.outside_change: if is_damaged() { notice.warn_of_damage() },
 )
 
-fn damaged_text() -> Text? {
-  text = try Storage.get(:local, storage_key)
-  if records.is_damaged(text) { text } else { none }
+fn progress_in(text: Str) -> Progress? { salvage.read(text).progress }
+
+fn is_damaged() -> Bool {
+  Storage.get(:local, storage_key) is some(text) and salvage.read(text).is_damaged
 }
 
 // Returns whether there was any. This goes around the slot, which won't write a value that it
 // already has. The old text is kept where the slot keeps one that it can't read.
 pub fn drop_damage() -> Bool {
-  text = damaged_text() else return false
+  text = Storage.get(:local, storage_key) else return false
+  reading = salvage.read(text)
+  if not reading.is_damaged { return false }
   _ = Storage.set(:local, "{storage_key}.unread", text)
-  _ = Storage.set(:local, storage_key, json.encode(records.read(text) else Progress()))
+  _ = Storage.set(:local, storage_key, json.encode(reading.progress else Progress()))
   true
 }
 

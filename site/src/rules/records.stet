@@ -1,5 +1,6 @@
 // The urns and pieces that are kept between visits. They're saved as their rings, and are stacked
-// again by the rules when they're read, so nothing here has to be trusted.
+// again by the rules when they're opened, so nothing here has to be trusted. salvage.stet reads
+// them.
 import json { Json }
 import ./attempt { Attempt }
 import ./bench { Bench }
@@ -41,6 +42,16 @@ const most_fresh_wins = 50
 const most_fresh_set_aside = 50
 
 pub fn Progress.new() -> Progress { Progress {} }
+
+// salvage.stet puts together what's left of a damaged save with this.
+internal fn Progress.of(
+  on_wheel: SavedUrn?,
+  take set_aside: Map<Text, List<Ring>>,
+  take wins: List<SavedUrn>,
+  take pieces: Map<Text, List<Ring>>,
+) -> Progress {
+  Progress { on_wheel, set_aside, wins, pieces }
+}
 
 fn urn_of(attempt: Attempt) -> SavedUrn {
   claim result.code == attempt.chosen.code() and result.rings == attempt.bench.urn()
@@ -129,70 +140,4 @@ pub fn Progress.wins_of(self, chosen: Choice) -> List<List<Ring>> {
   urns
     .map(win => Bench.rebuilt(puzzle.pile, win.rings).urn())
     .filter(urn => pouring.wins(urn, puzzle.jugs))
-}
-
-// Reads each urn, piece and win by itself, and leaves out any that can't be read. Returns none if
-// the text isn't a JSON object.
-pub fn read(text: Str) -> Progress? {
-  // A piece is never left without an urn, where an earlier win would be set out and take its rings.
-  claim if result is some(progress) {
-    every code, _ in progress.pieces { progress.urn_left_in(code) is not none }
-  }
-
-  // A damaged code may be the same as another.
-  options = json.Options { allow_duplicates: true, keep_deeper_raw: true }
-  doc = json.parse_with(text, options) catch _ { return none }
-  if doc.root().as_object() is none { return none }
-
-  var urns = read_by_code(doc.at("set_aside"))
-  var on_wheel: SavedUrn? = none
-  if doc.at("on_wheel").at("code").as_text() is some(code) and is_code(code) {
-    read_into(edit urns, code, doc.at("on_wheel").at("rings"))
-    on_wheel = SavedUrn { code, rings: urns.get(code) else [] }
-    urns.retain((other, _) => other != code)
-  }
-
-  pieces = read_by_code(doc.at("pieces"))
-  for code, _ in pieces {
-    if not urns.has(code) and on_wheel?.code != code { urns[code] = [] }
-  }
-
-  var wins = List<SavedUrn>()
-  for node in doc.at("wins").as_list() else json.no_items {
-    win = json.try_decode<SavedUrn>(node.json()) else continue
-    if is_code(win.code) { wins.push(win) }
-  }
-
-  Progress { on_wheel, set_aside: urns, wins, pieces }
-}
-
-// Whether `read` has to leave out any of this text.
-pub fn is_damaged(text: Str) -> Bool {
-  progress = read(text) else return true
-  json.try_decode<Progress>(text) != some(progress)
-}
-
-fn is_code(text: Str) -> Bool { choice.parse(text) is some(chosen) and chosen.code() == text }
-
-fn read_by_code(node: json.Node) -> Map<Text, List<Ring>> {
-  var found = Map<Text, List<Ring>>()
-  for member in node.as_object() else json.no_members {
-    if is_code(member.name) { read_into(edit found, member.name, member.value) }
-  }
-
-  found
-}
-
-// If two have the same code, one belongs to another puzzle, and this puzzle's pile tells which.
-fn read_into(edit found: Map<Text, List<Ring>>, code: Str, node: json.Node) {
-  rings = json.try_decode<List<Ring>>(node.json()) else return
-  if found.get(code) is some(rival) and can_make(code, rival) {
-    if rings.is_empty() or not can_make(code, rings) { return }
-  }
-
-  found[code] = rings
-}
-
-fn can_make(code: Str, rings: [Ring]) -> Bool {
-  choice.parse(code) is some(chosen) and Bench.rebuilt(chosen.puzzle().pile, rings).urn() == rings
 }
