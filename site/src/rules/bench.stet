@@ -209,45 +209,6 @@ pub fn Bench.fitted_piece(self) -> List<Ring>? {
   if next.put_on() { next.urn()[@stack.size..].list() } else { none }
 }
 
-// Puts the piece on as `form` has it, which may take a turn and some flips first.
-pub fn Bench.put_on_as(edit self, form: [Ring]) -> Bool {
-  require form.size == @board.size
-  spec mouth = old @mouth()
-  claim if form.size > 0
-      and piece.is_form_of(form, old @piece())
-      and (mouth is none or mouth == some(form[0].shape.bottom)) {
-    result and @urn() == old @urn() + form and @board.is_empty()
-  }
-
-  var next = self
-  next.flip_to_match(form)
-  if next.piece() != form {
-    next = self
-    next.turn_over()
-    next.flip_to_match(form)
-  }
-
-  if next.piece() != form or not next.put_on() { return false }
-  self = next
-  true
-}
-
-// Presses the flip button of each ring of the piece that isn't as `form` has it.
-fn Bench.flip_to_match(edit self, form: [Ring]) {
-  require form.size == @board.size
-  claim @urn() == old @urn() and @board == old @board
-  claim if piece.differs_by_flips(form, old @piece()) { @piece() == form }
-
-  for at in 0..form.size {
-    invariant every later in at..form.size { @piece()[later] == (old @piece())[later] }
-    invariant if piece.differs_by_flips(form, old @piece()) {
-      every done in 0..at { @piece()[done] == form[done] }
-    }
-
-    if @rings[@board[at]] != form[at] { _ = @flip(@board[at]) }
-  }
-}
-
 // Puts the piece's lowest `count` rings back on the shelf.
 pub fn Bench.return_lowest(edit self, count: Size) {
   require count <= @board.size

@@ -1,7 +1,7 @@
 // Finds the urns that win, to count them and to give hints.
 import ./bench { Bench }
-import ./keeping
 import ./piece { is_form_of }
+import ./piece_hint
 import ./pouring
 import ./ring { Cups, Ring }
 import ./ways {
@@ -156,7 +156,7 @@ pub fn hint(bench: Bench, jugs: [Cups]) -> Hint {
   cleared.clear_board()
   prove cleared.pile == bench.pile and cleared.urn() == bench.urn()
   if winning_urns(cleared, jugs).first() is some(urn) {
-    return if bench.board.is_empty() { :add(urn[height]) } else { keeping.hint(bench, jugs) }
+    return if bench.board.is_empty() { :add(urn[height]) } else { piece_hint.hint(bench, jugs) }
   }
 
   if next_flip(cleared, jugs) is some(at) { return :flip(at) }
@@ -193,7 +193,7 @@ pub fn follow(given: Hint, edit bench: Bench) -> Bool {
     :add(ring) => return bench.add_like(ring)
     :flip(at) => return bench.flip(bench.stack[at])
     :cut_down_to(count) => bench.cut_down_to(count)
-    :put_on(form) => return bench.put_on_as(form)
+    :put_on(form) => return piece_hint.put_on_as(edit bench, form)
     :take_apart => bench.clear_board()
   }
 

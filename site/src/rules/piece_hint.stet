@@ -149,3 +149,42 @@ fn can_win(pile: [Ring], foot: [Ring], jugs: [Cups]) -> Bool {
   bench = Bench.rebuilt(pile, foot)
   bench.urn() == foot and not solver.winning_urns(bench, jugs).is_empty()
 }
+
+// Puts the piece on as `form` has it, which may take a turn and some flips first.
+pub fn put_on_as(edit bench: Bench, form: [Ring]) -> Bool {
+  require form.size == bench.board.size
+  spec mouth = old bench.mouth()
+  claim if form.size > 0
+      and is_form_of(form, old bench.piece())
+      and (mouth is none or mouth == some(form[0].shape.bottom)) {
+    result and bench.urn() == old bench.urn() + form and bench.board.is_empty()
+  }
+
+  var next = bench
+  flip_to_match(edit next, form)
+  if next.piece() != form {
+    next = bench
+    next.turn_over()
+    flip_to_match(edit next, form)
+  }
+
+  if next.piece() != form or not next.put_on() { return false }
+  bench = next
+  true
+}
+
+// Presses the flip button of each ring of the piece that isn't as `form` has it.
+fn flip_to_match(edit bench: Bench, form: [Ring]) {
+  require form.size == bench.board.size
+  claim bench.urn() == old bench.urn() and bench.board == old bench.board
+  claim if piece.differs_by_flips(form, old bench.piece()) { bench.piece() == form }
+
+  for at in 0..form.size {
+    invariant every later in at..form.size { bench.piece()[later] == (old bench.piece())[later] }
+    invariant if piece.differs_by_flips(form, old bench.piece()) {
+      every done in 0..at { bench.piece()[done] == form[done] }
+    }
+
+    if bench.rings[bench.board[at]] != form[at] { _ = bench.flip(bench.board[at]) }
+  }
+}
