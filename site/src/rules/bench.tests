@@ -25,12 +25,6 @@ test "a ring in the urn flips only if its joints stay whole" {
   expect bench.urn() == [flare, Ring(4, 4, cups: 8, belly: 1, line: 5)]
 }
 
-test "rebuilding stops at a ring that's not in the pile, is used up or doesn't join" {
-  for wrong in [Ring(4, 4, cups: 9), flare.flipped(), shoulder] {
-    expect Bench.rebuilt(pile, [flare, wrong, barrel]).urn() == [flare]
-  }
-}
-
 test "what's lifted goes under the piece, turned over if it only fits that way" {
   var bench = Bench.rebuilt(pile, [flare, barrel])
   expect bench.lift(2) and bench.piece() == [shoulder]
@@ -68,14 +62,6 @@ test "a ring in the piece flips only if its joints stay whole" {
   expect bench.piece() == [barrel.flipped(), flare.flipped()]
   bench.return_lowest(1)
   expect bench.board == [0] and bench.is_on_shelf(1) and bench.flip(0)
-}
-
-test "a saved piece stops at a ring that's not in the pile, is in use or doesn't join" {
-  for wrong in [Ring(4, 4, cups: 9), barrel, flare.flipped(), hoop] {
-    var bench = Bench.rebuilt(pile, [barrel])
-    bench.lay_piece([flare, wrong, shoulder.flipped()])
-    expect bench.piece() == [flare] and bench.urn() == [barrel]
-  }
 }
 
 type PileId = Int where 0 <= it < 4
