@@ -2,10 +2,10 @@
 // that no handler can change the urn and leave the liquid behind.
 import ./bench { Bench }
 import ./choice { Choice }
+import ./makeable
 import ./pouring { landing, stop }
 import ./puzzle { Puzzle }
 import ./ring { Ring, drops_in_a_cup }
-import ./ways
 
 pub type Phase = dry | pouring(jug: Size) | missed(jug: Size) | won
 
@@ -46,8 +46,8 @@ pub fn Attempt.new(
   piece: [Ring] = [],
 ) -> Attempt {
   claim result.chosen == chosen and result.phase is :dry | :won
-  claim if ways.can_be_stacked(result.puzzle.pile, urn) { result.bench.urn() == urn }
-  claim if ways.can_be_set_out(result.puzzle.pile, urn, piece) { result.bench.piece() == piece }
+  claim if makeable.can_be_stacked(result.puzzle.pile, urn) { result.bench.urn() == urn }
+  claim if makeable.can_be_set_out(result.puzzle.pile, urn, piece) { result.bench.piece() == piece }
   claim (result.phase == :won)
     == (earlier_wins.has(result.bench.urn())
       and pouring.wins(result.bench.urn(), result.puzzle.jugs))

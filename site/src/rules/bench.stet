@@ -1,9 +1,9 @@
 // The rings of one pile, each the way up that it lies now, and the urn and the piece that are being
 // made of them. A ring that's in neither is on the shelf. This file has the player's moves.
+import ./makeable
 import ./piece { turned_over }
 import ./ring { Ring }
 import ./shape { Rim }
-import ./ways
 
 part bench/by_shape, bench/setting_out
 

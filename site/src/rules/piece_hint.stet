@@ -1,5 +1,6 @@
 // What a hint does in place of adding any ring, when there's a piece on the board.
 import ./bench { Bench }
+import ./makeable
 import ./piece { is_form_of }
 import ./pouring
 import ./ring { Cups, Ring }
@@ -52,7 +53,7 @@ spec fn stands_at(urn: [Ring], rings: [Ring], at: Int) -> Bool {
 // Whether this win can do without the piece, or can take it whole after its next ring or a later
 // one.
 fn can_keep_the_piece(win: [Ring], bench: Bench, jugs: [Cups]) -> Bool {
-  proved require ways.can_be_stacked(bench.pile, win) and pouring.wins(win, jugs)
+  proved require makeable.can_be_stacked(bench.pile, win) and pouring.wins(win, jugs)
   proved require win.starts_with(bench.urn()) and win.size > bench.stack.size
   claim if result {
     any goal: Bench {
@@ -74,7 +75,7 @@ fn can_keep_the_piece(win: [Ring], bench: Bench, jugs: [Cups]) -> Bool {
   if beside.piece() == bench.piece() { return true }
 
   // So any win that begins with this one, and keeps the piece, has it under the last line.
-  prove not ways.has_enough(bench.pile, win, bench.piece())
+  prove not makeable.has_enough(bench.pile, win, bench.piece())
   prove every goal: Bench {
     if keeps_the_piece(goal, bench, jugs) and goal.urn().starts_with(win) {
       any at in bench.stack.size..win.size { has_piece_at(goal.urn(), bench.piece(), at) }

@@ -6,9 +6,9 @@ import ./attempt { Attempt }
 import ./bench { Bench }
 import ./choice { Choice }
 import ./collection
+import ./makeable
 import ./pouring
 import ./ring { Ring }
-import ./ways
 
 pub data SavedUrn { code: Text, rings: List<Ring> }
 SavedUrn is Json
@@ -128,7 +128,7 @@ pub fn Progress.wins_of(self, chosen: Choice) -> List<List<Ring>> {
   // No true win that's been saved is passed over.
   claim every win in @wins {
     if win.code == chosen.code()
-        and ways.can_be_stacked(chosen.puzzle().pile, win.rings)
+        and makeable.can_be_stacked(chosen.puzzle().pile, win.rings)
         and pouring.wins(win.rings, chosen.puzzle().jugs) {
       result.has(win.rings)
     }

@@ -1,5 +1,6 @@
 // Finds the urns that win, to count them and to give hints.
 import ./bench { Bench }
+import ./makeable
 import ./piece { is_form_of }
 import ./piece_hint
 import ./pouring
@@ -45,7 +46,7 @@ pub fn winning_urns(bench: Bench, jugs: [Cups]) -> List<List<Ring>> {
     }
   } by {
     ways.the_foot_of_a_win_has_the_right_lines(goal, bench, jugs)
-    ways.the_next_ring_is_on_the_shelf(goal, bench)
+    makeable.the_next_ring_is_on_the_shelf(goal, bench)
   }
 
   if not is_on_course(urn, jugs) { return [] }

@@ -7,7 +7,7 @@ pub fn Bench.rebuilt(pile: [Ring], urn: [Ring]) -> Bench {
   claim result.pile == pile and urn.starts_with(result.urn()) and result.board.is_empty()
 
   // Any urn that a player could have stacked comes back whole, and so does any foot of one.
-  claim if ways.can_be_stacked(pile, urn) { result.urn() == urn }
+  claim if makeable.can_be_stacked(pile, urn) { result.urn() == urn }
   claim every goal: Bench {
     if goal.pile == pile and goal.urn().starts_with(urn) { result.urn() == urn }
   }
@@ -20,7 +20,7 @@ pub fn Bench.rebuilt(pile: [Ring], urn: [Ring]) -> Bench {
     prove every goal: Bench {
       if goal.pile == pile and goal.urn().starts_with(urn) { bench.has_on_shelf(ring) }
     } by {
-      ways.the_next_ring_is_on_the_shelf(goal, bench)
+      makeable.the_next_ring_is_on_the_shelf(goal, bench)
     }
 
     if not bench.add_like(ring) { break }
@@ -33,22 +33,24 @@ pub fn Bench.rebuilt(pile: [Ring], urn: [Ring]) -> Bench {
 pub fn Bench.lay_piece(edit self, wanted: [Ring]) {
   require @board.is_empty()
   claim @pile == old @pile and @urn() == old @urn() and wanted.starts_with(@piece())
-  claim if ways.can_be_set_out(@pile, @urn(), wanted) { @piece() == wanted }
-  claim if ways.has_enough(@pile, @urn(), wanted) and piece.is_joined(wanted) { @piece() == wanted }
-
-  prove every goal: Bench { ways.has_enough(goal.pile, goal.urn(), goal.piece()) } by {
-    ways.a_bench_has_enough(goal)
+  claim if makeable.can_be_set_out(@pile, @urn(), wanted) { @piece() == wanted }
+  claim if makeable.has_enough(@pile, @urn(), wanted) and piece.is_joined(wanted) {
+    @piece() == wanted
   }
 
-  prove if ways.can_be_set_out(@pile, @urn(), wanted) {
-    ways.has_enough(@pile, @urn(), wanted) and piece.is_joined(wanted)
+  prove every goal: Bench { makeable.has_enough(goal.pile, goal.urn(), goal.piece()) } by {
+    makeable.a_bench_has_enough(goal)
+  }
+
+  prove if makeable.can_be_set_out(@pile, @urn(), wanted) {
+    makeable.has_enough(@pile, @urn(), wanted) and piece.is_joined(wanted)
   }
 
   for at, ring in wanted {
     invariant @pile == old @pile and @urn() == old @urn() and @piece() == wanted[..at]
 
-    prove if ways.has_enough(@pile, @urn(), wanted) { @has_on_shelf(ring) } by {
-      ways.a_piece_finds_its_next_ring(self, wanted)
+    prove if makeable.has_enough(@pile, @urn(), wanted) { @has_on_shelf(ring) } by {
+      makeable.a_piece_finds_its_next_ring(self, wanted)
     }
 
     id = @find_on_shelf(ring) else return
