@@ -54,6 +54,7 @@ pub fn Attempt.new(
 
   puzzle = chosen.puzzle()
   var bench = Bench.rebuilt(puzzle.pile, urn)
+  proof makeable.a_piece_that_was_set_out_fits(puzzle.pile, urn, piece)
   bench.lay_piece(piece)
   has_won = earlier_wins.has(bench.urn()) and pouring.wins(bench.urn(), puzzle.jugs)
   phase: Phase = if has_won { :won } else { :dry }

@@ -107,6 +107,17 @@ pub proof fn a_bench_has_enough(bench: Bench) {
   }
 }
 
+// So `lay_piece` lays the whole of any piece that a player could have had beside its urn.
+pub proof fn a_piece_that_was_set_out_fits(pile: [Ring], urn: [Ring], rings: [Ring]) {
+  claim if can_be_set_out(pile, urn, rings) {
+    has_enough(pile, urn, rings) and piece.is_joined(rings)
+  }
+
+  prove every goal: Bench { has_enough(goal.pile, goal.urn(), goal.piece()) } by {
+    a_bench_has_enough(goal)
+  }
+}
+
 proof fn flips_keep_the_counts(other: [Ring], rings: [Ring], wanted: Ring) {
   require piece.differs_by_flips(other, rings)
   claim count_like(other, wanted) == count_like(rings, wanted)

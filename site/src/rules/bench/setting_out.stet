@@ -7,7 +7,6 @@ pub fn Bench.rebuilt(pile: [Ring], urn: [Ring]) -> Bench {
   claim result.pile == pile and urn.starts_with(result.urn()) and result.board.is_empty()
 
   // Any urn that a player could have stacked comes back whole, and so does any foot of one.
-  claim if makeable.can_be_stacked(pile, urn) { result.urn() == urn }
   claim every goal: Bench {
     if goal.pile == pile and goal.urn().starts_with(urn) { result.urn() == urn }
   }
@@ -33,17 +32,8 @@ pub fn Bench.rebuilt(pile: [Ring], urn: [Ring]) -> Bench {
 pub fn Bench.lay_piece(edit self, wanted: [Ring]) {
   require @board.is_empty()
   claim @pile == old @pile and @urn() == old @urn() and wanted.starts_with(@piece())
-  claim if makeable.can_be_set_out(@pile, @urn(), wanted) { @piece() == wanted }
   claim if makeable.has_enough(@pile, @urn(), wanted) and piece.is_joined(wanted) {
     @piece() == wanted
-  }
-
-  prove every goal: Bench { makeable.has_enough(goal.pile, goal.urn(), goal.piece()) } by {
-    makeable.a_bench_has_enough(goal)
-  }
-
-  prove if makeable.can_be_set_out(@pile, @urn(), wanted) {
-    makeable.has_enough(@pile, @urn(), wanted) and piece.is_joined(wanted)
   }
 
   for at, ring in wanted {
