@@ -222,7 +222,7 @@ test "a finger that rests on anything does what a quick tap does, and that's one
     "Flip ring 4",
     "Lift ring 11",
     css(".slab + g > .stacked-ring"),
-    css(".piece-ring:nth-child(2)"),
+    css(".piece > :nth-child(2) > .piece-ring"),
     css(".plank"),
   )
 

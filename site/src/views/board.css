@@ -17,11 +17,6 @@ svg { width: 100%; height: 100%; user-select: none; -webkit-touch-callout: none 
 .plank { fill: #b98a58 }
 .invitation { fill: #b4c9c6; font-family: var(--font-heading); font-size: 27px }
 
-.piece-ring { cursor: pointer }
-.piece-ring:hover { filter: brightness(1.08) }
-/* The piece is drawn small, so its lines are painted thicker. */
-.piece-ring :global(.paint) { stroke-width: 9 }
-
 .gauge, svg :global(.rim-stamp) { pointer-events: none }
 .gauge path { fill: none; stroke: var(--pale-cobalt); stroke-width: 2 }
 .gauge text { fill: var(--cream); font-size: 25px; font-weight: 700 }

@@ -2,10 +2,11 @@
 import ../game
 import ../hand
 import ../moves
-import ../pictures/cutaway { Cutaway, RimStamp }
+import ../pictures/cutaway { RimStamp }
 import ../pictures/gauge
 import ../pictures/profile
 import ../words
+import ./joined_rings { JoinedRings }
 
 // The tallest that a piece is drawn.
 const headroom = 320.0
@@ -58,22 +59,9 @@ pub view Board() {
 view Piece() {
   (some(lowest), some(highest)) = (game.piece.first(), game.piece.last()) else return
 
-  <g class="piece" transform="scale({@zoom})">
-    for at, id in game.bench.board key id {
-      // A keyboard or a screen reader uses the ring's button on the shelf instead.
-      <g
-        class="piece-ring"
-        role="presentation"
-        transform="translate(0 {-profile.height(game.piece[..at])})"
-        on.click={moves.pick(id)}
-        on.pointerdown={
-          event.stop_propagation()
-          hand.press(id, event)
-        }
-      >
-        <Cutaway ring={game.piece[at]}/>
-      </g>
-    }
+  // A press on a ring isn't also one on the board around it.
+  <g class="piece" transform="scale({@zoom})" on.pointerdown={event.stop_propagation()}>
+    <JoinedRings ids={game.bench.board} rings={game.piece} is_piece/>
   </g>
   <Gauge/>
   <RimStamp size={lowest.shape.bottom} x={0.0} y={22.0} scale={1.4}/>

@@ -65,7 +65,7 @@ test "what won't join is refused, a click returns rings, and Start over clears t
   expect message(tab) == "That ring won't join the piece. It has no rim of 3."
   expect piece_is(tab, "rings 3, 4 and 2") and tab.count(css(".stacked-ring")) == 1
 
-  tab.click(css(".piece > {nth(".piece-ring", 1)}"))
+  tab.click(css(".piece > {nth("g", 1)} > .piece-ring"))
   expect piece_is(tab, "ring 2") and tab.is_visible("Stack ring 3")
   stack(tab, [4])
   tab.click("Put on")
@@ -169,7 +169,7 @@ test "each ring of the piece stands on those under it, and each figure runs betw
   rings = puzzle.design
   tab = open_with("{number}", [], piece: rings)
   for at, ring in rings {
-    drawn = ".piece > {nth(".piece-ring", at)}"
+    drawn = ".piece > {nth(":has(> .piece-ring)", at)}"
     expect numbers(tab, drawn, "transform")[1].is_near(-calipers.height(rings[..at]), 0.01)
     expect tab.count(css("{drawn} .paint")) == Int(ring.line is not none)
     for point in corners(tab, "{drawn} .hollow") {

@@ -2,12 +2,12 @@
 // stage's zoom, so that they can always be read.
 import ../game
 import ../hand
-import ../moves
-import ../pictures/cutaway { Cutaway, Cutaways, RimStamp }
+import ../pictures/cutaway { Cutaways, RimStamp }
 import ../pictures/profile
 import ../pictures/tags { Tag }
 import ../pour
 import ../rules/ring { Ring }
+import ./joined_rings { JoinedRings }
 import ./line_tag { LineTag }
 import ./pouring_jug { Contents, PouringJug }
 
@@ -18,19 +18,7 @@ pub view OpenUrn(zoom: F64, enlarged: F64) {
   live all_tags = tags.laid_out(game.urn + (@previewed else []), zoom, enlarged)
 
   if game.urn.first() is some(lowest) { <Floor ring={lowest}/> }
-  for at, id in game.bench.stack key id {
-    <g transform="translate(0 {-profile.height(game.urn[..at])})">
-      // A keyboard or a screen reader uses the ring's button on the shelf instead.
-      <g
-        class="stacked-ring"
-        role="presentation"
-        on.click={moves.pick(id)}
-        on.pointerdown={hand.press(id, event)}
-      >
-        <Cutaway ring={game.urn[at]}/>
-      </g>
-    </g>
-  }
+  <JoinedRings ids={game.bench.stack} rings={game.urn}/>
   <Contents/>
   for tag in @all_tags {
     if tag.at < game.urn.size { <LineTag tag={tag} zoom={zoom} enlarged={enlarged}/> }
