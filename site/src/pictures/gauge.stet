@@ -14,12 +14,7 @@ pub fn Figure.middle(self) -> F64 { (@bottom + @top) / 2.0 }
 // Each is beside its own stretch, unless it would cover another or be over `ceiling`.
 pub fn figures(rings: [Ring], zoom: F64, ceiling: F64) -> List<Figure> {
   var notches: List<F64> = [0.0]
-  for at, ring in rings {
-    if profile.painted_line(ring, base: profile.height(rings[..at])) is some(line) {
-      notches.push(-line.y * zoom)
-    }
-  }
-
+  for (_, line) in profile.painted_lines(rings) { notches.push(-line.y * zoom) }
   notches.push(profile.height(rings) * zoom)
 
   all_cups = piece.figures(rings)

@@ -61,6 +61,16 @@ pub fn painted_line(ring: Ring, base: F64 = 0.0) -> Circle? {
   circle_in(ring, base, ring.rise((try ring.line) * drops_in_a_cup))
 }
 
+// The lines of joined rings from the lowest up, each with its ring's place among them.
+pub fn painted_lines(rings: [Ring]) -> List<(Size, Circle)> {
+  var lines = List<(Size, Circle)>()
+  for at, ring in rings {
+    if painted_line(ring, base: height(rings[..at])) is some(line) { lines.push((at, line)) }
+  }
+
+  lines
+}
+
 pub fn top(profile: [Circle]) -> Circle { profile[profile.size - 1] }
 
 pub fn widest(profile: [Circle]) -> F64 { profile.map(circle => circle.radius).max() else 0.0 }

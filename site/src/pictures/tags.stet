@@ -34,8 +34,7 @@ pub data Tag { key at: Size, level: Int, line: Circle, side: Side, across: F64, 
 // is taken too, it moves up, but the tags stay in the order of their lines.
 pub fn laid_out(urn: [Ring], zoom: F64, enlarged: F64) -> List<Tag> {
   var tags = List<Tag>()
-  for at, ring in urn {
-    line = profile.painted_line(ring, base: profile.height(urn[..at])) else continue
+  for (at, line) in profile.painted_lines(urn) {
     level = pouring.line_level(urn, at) else continue
     on_right = lowest_free(tags, :right, -line.y * zoom, enlarged)
     on_left = lowest_free(tags, :left, -line.y * zoom, enlarged)
