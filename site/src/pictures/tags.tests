@@ -7,7 +7,7 @@ test "tags that would cover each other go on opposite sides, each level with its
     Ring(6, 6, cups: 12, line: 1),
     Ring(6, 6, cups: 12, line: 6),
   ]
-  tags = laid_out(urn, 1.0, 1.0)
+  tags = laid_out(urn, Scale { zoom: 1.0, enlarged: 1.0 })
   expect tags.map(tag => tag.side) == [:right, :left, :right]
   expect tags.all(tag => tag.up == -tag.line.y)
 }
@@ -35,7 +35,7 @@ test "in any urn, at any size, the tags are in order, clear of each other and ne
   // The top ring may be a preview, which the stage doesn't draw back for.
   for stacked in [urn.size, urn.size - 1] {
     zoom = min(465.0 / max(profile.height(urn[..stacked]), 1.0), 1.2)
-    tags = laid_out(urn, zoom, enlarged)
+    tags = laid_out(urn, Scale { zoom, enlarged })
     expect tags.map(tag => tag.level) == pouring.lines(urn)
     for at, tag in tags {
       expect wide / 2.0 < tag.across < 260.0 - wide / 2.0

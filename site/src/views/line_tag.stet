@@ -1,17 +1,24 @@
 // The tag that gives a painted line's level. It turns green once a jug has stopped there.
 import ../game
 import ../pictures/cutaway
+import ../pictures/staging { Scale }
 import ../pictures/tags { Tag }
 import ../pour
 import ../rules/pouring
 import ../rules/ring { drops_in_a_cup }
 
-pub view LineTag(tag: Tag, zoom: F64, enlarged: F64) {
+// From the outside of the wall to the start of a tag's pointer, in the stage's units.
+const pointer_gap = 4.0
+
+// It's placed in the urn's units, where its line meets the outside of the wall, and is drawn from
+// there in a tag's units.
+pub view LineTag(tag: Tag, scale: Scale) {
   (line, side) = (tag.line, tag.side.sign)
   wall = line.radius + cutaway.wall_thickness
 
-  // The tag's middle, from where its line meets the outside of the wall.
-  (x, y) = (side * (tag.across - wall * zoom) / enlarged, (-tag.up - line.y * zoom) / enlarged)
+  // The tag's middle.
+  x = scale.stage_to_tag(side * (tag.across - scale.urn_to_stage(wall)))
+  y = scale.stage_to_tag(-tag.up - scale.urn_to_stage(line.y))
 
   if pour.drops > tag.level * drops_in_a_cup and tag.at < game.urn.size {
     <path class="drowned-line" d={line.half(:straight)}/>
@@ -19,9 +26,9 @@ pub view LineTag(tag: Tag, zoom: F64, enlarged: F64) {
   <g
     class="line-tag"
     class.met={is_met(tag.level)}
-    transform="translate({side * wall} {line.y}) scale({enlarged / zoom})"
+    transform="translate({side * wall} {line.y}) scale({scale.tag_to_urn(1.0)})"
   >
-    <path d="M {side * 4.0 / enlarged} 0 L {x - side * tags.width / 2.0} {y}"/>
+    <path d="M {scale.stage_to_tag(side * pointer_gap)} 0 L {x - side * tags.width / 2.0} {y}"/>
     <rect
       x={x - tags.width / 2.0}
       y={y - tags.height / 2.0}

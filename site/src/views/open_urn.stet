@@ -1,9 +1,11 @@
 // The urn while it's being built and tried, with its near half cut away. Its labels undo the
-// stage's zoom, so that they can always be read.
+// stage's zoom, so they keep their size as it grows. Only the tags are also enlarged on a small
+// screen.
 import ../game
 import ../hand
 import ../pictures/cutaway { Cutaways, RimStamp }
 import ../pictures/profile
+import ../pictures/staging { Scale }
 import ../pictures/tags { Tag }
 import ../pour
 import ../rules/ring { Ring }
@@ -11,24 +13,24 @@ import ./joined_rings { JoinedRings }
 import ./line_tag { LineTag }
 import ./pouring_jug { Contents, PouringJug }
 
-pub view OpenUrn(zoom: F64, enlarged: F64) {
+pub view OpenUrn(scale: Scale) {
   live previewed: List<Ring>? = if pour.phase is :pouring(_) { none } else { hand.offered }
 
   // The preview's tags are laid out with the urn's, so that none covers another.
-  live all_tags = tags.laid_out(game.urn + (@previewed else []), zoom, enlarged)
+  live all_tags = tags.laid_out(game.urn + (@previewed else []), scale)
 
   if game.urn.first() is some(lowest) { <Floor ring={lowest}/> }
   <JoinedRings ids={game.bench.stack} rings={game.urn}/>
   <Contents/>
   for tag in @all_tags {
-    if tag.at < game.urn.size { <LineTag tag={tag} zoom={zoom} enlarged={enlarged}/> }
+    if tag.at < game.urn.size { <LineTag tag={tag} scale={scale}/> }
   }
   if pour.phase is :pouring(jug) {
-    <PouringJug key={jug} jug={jug} zoom={zoom}/>
+    <PouringJug key={jug} jug={jug} zoom={scale.zoom}/>
   } else if @previewed is some(rings) {
-    <Preview rings={rings} all_tags={@all_tags} zoom={zoom} enlarged={enlarged}/>
+    <Preview rings={rings} all_tags={@all_tags} scale={scale}/>
   } else if game.bench.mouth() is some(size) {
-    <MouthStamp size={size} zoom={zoom}/>
+    <MouthStamp size={size} zoom={scale.zoom}/>
   }
 }
 
@@ -42,13 +44,13 @@ view Floor(ring: Ring) {
 }
 
 // Where a ring or the piece would go, and where its lines would be.
-view Preview(rings: [Ring], all_tags: [Tag], zoom: F64, enlarged: F64) {
+view Preview(rings: [Ring], all_tags: [Tag], scale: Scale) {
   <g class="preview">
     <g class="faint" transform="translate(0 {-profile.height(game.urn)})">
       <Cutaways rings={rings}/>
     </g>
     for tag in all_tags {
-      if tag.at >= game.urn.size { <LineTag tag={tag} zoom={zoom} enlarged={enlarged}/> }
+      if tag.at >= game.urn.size { <LineTag tag={tag} scale={scale}/> }
     }
   </g>
 }

@@ -3,6 +3,7 @@ import page
 import ../game
 import ../hand
 import ../pictures/profile
+import ../pictures/staging { Scale }
 import ../pictures/tags
 import ../pour
 import ../words
@@ -24,9 +25,6 @@ live height = profile.height(game.urn)
 // The view draws back as the urn grows.
 live zoom = @headroom / max(@height, @headroom / closest_zoom)
 
-const view_width = 520.0
-const view_height = 665.0
-
 pub view Stage() {
   var tags_enlarged = 1.0
 
@@ -38,14 +36,14 @@ pub view Stage() {
 
     await page.watch_rect(".stage", found => {
       box = found else return
-      pixels_a_unit = min(box.width / view_width, box.height / view_height)
+      pixels_a_unit = min(box.width / staging.width, box.height / staging.height)
       if pixels_a_unit > 0.0 { @tags_enlarged = tags.enlargement(pixels_a_unit) }
     })
   }
 
   <svg
     class="stage"
-    viewBox="-260 -600 {view_width} {view_height}"
+    viewBox="{-staging.to_side} {-staging.to_top} {staging.width} {staging.height}"
     role="img"
     aria-label={words.describe_urn(game.urn)}
   >
@@ -54,7 +52,7 @@ pub view Stage() {
       if pour.phase == :won {
         <TurningUrn/>
       } else {
-        <OpenUrn zoom={@zoom} enlarged={@tags_enlarged}/>
+        <OpenUrn scale={Scale { zoom: @zoom, enlarged: @tags_enlarged }}/>
       }
     </g>
     if game.urn.is_empty() and not @previews_piece { <Brief/> }
