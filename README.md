@@ -1,21 +1,33 @@
 # The Measuring Urn
 
-A pottery puzzle in one web page, drawn in SVG. Stack and flip the potter's rings into an urn where
-every jug that's poured stops exactly on a painted line. Get it right, and the urn is fired and
-turns on the wheel with its bands of liquid.
+The Measuring Urn is a pottery puzzle in one web page, for anyone who likes to reason with small
+numbers. A potter has left a pile of rings, and some have a line painted inside. You stack and flip
+them into an urn where every jug that's poured stops exactly on a line. Get it right, and the urn is
+fired, and turns on the wheel with its bands of liquid.
 
-It's written in Stet, whose pages are experimental. It has only been tried in Chromium.
+It's written in Stet, whose pages are experimental, and it has only been tried in Chromium.
 
-    stet run --watch        # serves it at http://127.0.0.1:8080
-    stet test --scripts     # runs the tests, many of them in Chromium
-    stet prove              # proves the claims
-    stet release --scripts  # writes the site to site/dist
+## Win your first urn
 
-Without `--scripts`, the tests of colors are left out. test/colors.sh runs those for the usual
-colors, and test/high_contrast.sh those for Chromium's two high-contrast themes.
+With Stet and node 22.15 or later installed, run this command in the project's folder:
 
-After a change to the potter or the solver, also run `stet run slow/every_pile.stet`. It throws all
-300,000 fresh piles, which takes about two minutes.
+    stet run --watch
+
+Then open http://127.0.0.1:8080/?urn=1, which is The Beaker. Its jugs hold 4 and 10 cups, so your urn
+needs lines at 4 and 14 cups. The shelf has three rings, from left to right:
+
+| Ring | Bottom rim | Top rim | It holds | Its line is |
+|-|-|-|-|-|
+| 1 | 3 | 4 | 6 cups | 4 cups up |
+| 2 | 4 | 5 | 7 cups | 2 cups up |
+| 3 | 4 | 4 | 6 cups | It has none |
+
+1. Click ring 1, whose line is just right for the first jug. The message under the urn says "The urn
+   holds 6 cups. The next ring needs a rim of 4."
+2. Ring 2 would fit, but its line would be at 6 + 2 = 8 cups. So click ring 3, and the urn holds 12.
+3. Click ring 2. Its line is now at 12 + 2 = 14 cups.
+4. Press **Pour**. Both jugs stop on their lines, and the message says "It measures true, just as the
+   potter meant."
 
 ## The rules
 
@@ -73,8 +85,8 @@ This is the only place where the rules are written down. Rings are numbered as t
     - Otherwise it takes rings off, down to the tallest foot that can win in those ways, so it never
       takes off a ring that could have stayed. Any flip is left for the next hint.
 19. A win *keeps* the piece if it needs none of its rings, or has them all still joined, either way up
-    and perhaps with flips in place. It may have plain rings of the piece over its last line. The hint
-    looks at the wins that begin with the urn as it stands, and no other hint touches the board.
+    and perhaps with flips in place. It may have plain rings of the piece over its last line. Only
+    these three hints heed the piece, and they look at the wins that begin with the urn as it stands.
     - If one has the piece next, it puts the piece on as that win has it, unchanged if that can win.
     - If one keeps the piece, it adds that win's next ring from the shelf.
     - Only if none does are the piece's rings returned to the shelf.
@@ -97,10 +109,10 @@ This is the only place where the rules are written down. Rings are numbered as t
     the potter left them, and says so. A list can't be read if it has a ring twice, a joint whose rims
     differ, or a spelling such as `01`, `+1` or `1F`, and no ring is flipped to make it fit. The puzzle
     then opens as it does from its plain address, and the message says why.
-25. Your own urn and piece stay saved, and the link stays in the address, until you change the link's
-    urn or piece, or win with that urn. So a flip on the shelf, a move that changes nothing, a hint to
-    pour and a pour that misses all cost you nothing. Undo goes back to yours even once they've been
-    replaced.
+25. A link's urn and piece replace your own only once you change either of them, or win with that urn.
+    Until then yours stay saved, and the link stays in the address. So a flip on the shelf, a move that
+    changes nothing, a hint to pour and a pour that misses all cost you nothing. Undo goes back to
+    yours even once they've been replaced.
 26. If you had rings on the wheel or the board, and the link shows something else, the message warns
     that playing on replaces yours. Swapping a ring for one that's just like it isn't something else.
 
@@ -138,138 +150,127 @@ This is the only place where the rules are written down. Rings are numbered as t
 
 ## What's proved
 
-These claims hold for every input. Nearly all are in site/src/rules/, the code that decides the game.
-It's only tested that the page gives that code the right rings and jugs, gets an answer, and shows it.
+These statements hold for every input. They're about the code that decides the game, which is nearly
+all in site/src/rules/. It's only tested that the page gives that code the right rings and jugs, gets
+an answer, and shows it.
 
-**Rings and levels**
-- Every joint in an urn has equal rims, no ring is in it twice, and nothing is ever done to a ring
-  but to flip it. A ring from the shelf is refused only if neither of its rims fits, and a flip only
-  if it would break a joint.
-- A flipped ring holds the same, both in cups and by the formula for its volume. What was under any
-  level is then over it, and two flips change nothing.
-- A level inside a ring is the one that the volume formula gives, rounded down to a two-hundredth
-  of the ring's height. Sharing the liquid out among an urn's rings is only tested, and so is that
-  the formula is the volume of the wall that's drawn.
-
-**The board**
-- No ring is in both the urn and the piece, or twice in the piece, and the piece's joints have equal
-  rims. The shelf is all the other rings.
-- What's lifted goes under the piece, and what's put on goes on top of the urn, as it stands if that
-  fits and otherwise turned over. Rings that could move are refused only if neither end fits, and
-  then nothing changes. The message is only tested.
+**Rings and the board**
+- Every joint in the urn or the piece has equal rims, no ring is used twice, and nothing is ever done
+  to a ring but to flip it.
+- What's stacked or put on goes on top of the urn, and what's lifted goes under the piece, turned over
+  only if it has to be. Rings that could move are refused only if neither end fits, and a flip only if
+  it would break a joint. Nothing changes then.
 - Turning the piece over reverses it and flips each ring, and leaves the urn alone.
 - The piece's figures add up to the level of each of its lines in turn, and in all to what it holds.
+- A flipped ring holds the same, both in cups and by the formula for its volume. What was under any
+  level is then over it, and two flips change nothing.
+- A level inside a ring is the one that the formula gives, rounded down to a two-hundredth of the
+  ring's height.
 
-**Winning and pouring**
-- An urn wins exactly when each jug's running total is the level of one of its lines.
-- If a pile has as many lines as jugs, a winning urn has every painted ring, and meets every line.
+**Pouring and winning**
+- An urn wins exactly when each jug's running total is the level of one of its lines. If a pile has as
+  many lines as jugs, a winning urn has every painted ring, and meets every line.
 - A jug is tipped only after all those before it have ended on lines. It's judged only when it's
-  empty, and is called a miss exactly when it's off a line. The pace of a pour is only tested.
-- An urn that changes in any way is drained, and is no longer fired. A move that leaves the urn alone
-  leaves its liquid too.
-- An urn is fired only if it wins, and either that very urn was poured or it was opened as one of
-  the puzzle's earlier wins. That the page takes those from what's saved is only tested.
-- No two jugs are given the same color. That the colors look different is only tested.
+  empty, and is called a miss exactly when it's off a line. No two jugs are given the same color.
+- An urn that changes is drained, and is no longer fired. Any other move leaves its liquid alone.
+- An urn is fired only if it wins, and either was poured or was opened as one of the earlier wins.
 
 **Puzzles and hints**
-- A puzzle's jugs meet the lines of the potter's own urn.
+- A puzzle's jugs meet the lines of the potter's own urn. Its code reads back as the same puzzle, and
+  the next puzzle is never the one that's open.
 - The solver finds every way to win that a player could stack, each just once, and nothing else.
-  Plain rings over the last line don't make another way. Counting those that a player has found is
-  only tested.
+  Plain rings over the last line don't make another way.
 - A hint says to pour exactly when the urn wins. After any other hint, the wheel is bare or the urn
-  can still win, perhaps by flips or with rings from the piece. What's proved about hints is about the
-  move that's chosen. That it's then made as chosen is only tested.
-- It keeps the tallest foot of the urn that can win, as it stands or with rings flipped in place.
-- It flips only a ring that its button could flip, and that every win from that urn needs flipped.
-  No such win needs a lower one flipped.
-- It never takes apart a piece that a win from the urn could keep. A piece that it puts on is the
-  player's own, either way up and perhaps with flips, and the urn can then still win. No other kind
-  of hint changes the piece.
-- A hint that takes account of the piece puts it on whenever a win has it next, and unchanged if that
-  can win. If it adds a ring instead, that's the next ring of a win that keeps the piece. That a hint
-  always takes account of the piece before it adds a ring is only tested.
-- A puzzle's code, as it's put in the address, reads back as the same puzzle. The next puzzle is
-  never the one that's open.
+  can still win, perhaps by flips or with rings from the piece.
+- A hint keeps the tallest foot that can win. It flips only a ring that its button could flip, and
+  that every win from that urn needs flipped, and no such win needs a lower one flipped.
+- A hint never takes apart a piece that a win from the urn could keep. One that heeds the piece
+  puts it on whenever a win has it next, and unchanged if that can win. If it adds a ring instead,
+  that's the next ring of a win that keeps the piece. No other kind of hint changes the piece.
 
-**Links**
-- Share's lists for the wheel and the board read back as the sender's rings, in the same order and the
-  same way up, with the shelf's rings as the potter left them. Putting the lists in an address, and
-  taking them out again, is only tested. If both are empty, the link has neither, and a friend sees
-  their own urn.
-- A link that's read gives just the rings that it lists, each the way up that it says. Like any
-  other urn and piece, they have equal rims at their joints, and no ring twice.
-
-**What's saved**
-
-These are about what the page has read from a save. That it reads all that can be read is only tested.
-
-- A piece that's read always has an urn beside it, even if that's a bare wheel.
-- A win is added only for an urn that's fired, under its own puzzle's code. Saving never drops a
-  win of one of the twelve urns, nor any win until there are fifty.
+**Links and saves**
+- Share's two lists read back as the sender's rings, in the same order and the same way up, with the
+  others as the potter left them. A link that's read gives just the rings that it lists.
+- An urn and a piece that a player could have made are set out whole from a save. A piece that's read
+  always has an urn beside it, even if that's a bare wheel.
+- A win is added only for an urn that's fired, under its own puzzle's code. Saving never drops a win
+  of one of the twelve urns, nor any win until there are fifty.
 - A saved urn counts as a win only if it still wins, and always does if it can also be stacked.
-- Playing one puzzle never loses the urn or the piece that was begun in another, unless that's a
-  fresh pile and fifty urns have been set aside. This doesn't protect the same puzzle's urn and
-  piece, which a move replaces even if it's made in another tab or changes a friend's link's urn.
-- An urn and a piece that a player could have made are opened whole. That the page opens the ones that
-  were saved is only tested.
-- The compiler checks that the page saves only through three functions in progress.stet, and the
-  sound's switch. That two of them pass each change on to the browser, and that the third writes back
-  just what could be read of a damaged save, is only tested.
+- Playing one puzzle never loses the urn or the piece that was begun in another, unless that's a fresh
+  pile and fifty urns have been set aside.
 
-## What's checked as it runs
+The compiler also checks that the page saves only through three functions in progress.stet, and the
+sound's switch.
 
-- Whenever a puzzle is made, it's checked for rule 12's jugs and lines, and that the potter's urn can be stacked from
-  its pile. It's proved that a puzzle that fails a check is never offered, so every puzzle can be won.
-- Each move is checked to be on the open puzzle's pile, and each step of a pour to be within its jug.
-- Each hint's move is checked to be one that the rules allow.
+Some things are checked as the game runs. Each new puzzle is checked for unequal jugs, a line for each,
+and a potter's urn that can be stacked, and it's proved that one that fails is never offered. Each
+move is checked to be on the open puzzle's pile, each hint to be a move that the rules allow, and each
+step of a pour to be within its jug.
 
 ## What's only tested
 
-- That an address keeps its puzzle. The tests pin the twelve urns and about a hundred fresh piles of
-  each size. slow/every_pile.stet pins them all, and shows that every seed does give a pile.
-- That a link that names no puzzle says so and changes nothing that's saved, for generated links.
-- That pressing Share changes nothing.
-- That the player's own urn stays saved just until a link's urn or piece changes or wins, for generated
-  presses, and when the link's message warns of it.
-- That damage to one urn, piece or win leaves the others, for generated saves and damage, and that the
-  page says so.
-- That a finger that rests does what a quick tap does, on each kind of thing that can be pressed. That's
-  with Chromium's emulated touch. A long press on a plain button, such as Hint, is left to the browser.
-- That the tags can be read and keep clear of each other, for generated urns and on thirteen screens.
-- That the figures stand out in a light and a dark high-contrast theme, from the pixels of urn 12.
-- That a link is shown if it can't be copied. A stand-in for the clipboard does the refusing.
-- That following hints ends in a win, and flips no ring twice, from generated stacks and
-  pieces of set and fresh piles.
-- That each hint for a piece is the one that a model finds by pressing every button. That's tried for
-  every piece beside each foot of the potter's urn in urns 1 to 7, and for generated ones.
-- That the volume formula agrees with adding up thin discs. The rings, lines and bands of all twelve
-  urns are read back from the page, and measured against such discs.
-- That the finished urn turns, that a jug keeps its color from the row to its band, and when a
-  line's tag turns green.
-- The colors on the screen, which are read from the pixels of the first urn: its two bands while
-  they're poured and as it turns, its painted lines, its blue, green and red levels, its jugs
-  full and empty, and the figures of its rings in use.
-- That it's the last 50 wins and urns of fresh piles that are kept.
-- Whether a win is called the potter's shape, which is measured for every win of 900 fresh piles.
-- Which sound a jug makes when it meets its line or misses, and that none is made with the sound off.
-- That the largest pile, the board, Share and the dialogs fit screens from 320 pixels wide.
-- The rest of the page: its figures and messages, dragging, keys and addresses, and that it hands
-  the rules the right urn and jugs.
+- **Levels.** The volume formula, and the sharing of liquid among an urn's rings, are checked against
+  adding up thin discs. So are the rings, lines and bands that the page draws for all twelve urns.
+- **Puzzles.** The tests pin the twelve urns and about a hundred fresh piles of each size to their
+  addresses. slow/every_pile.stet pins them all, and shows that every seed gives a pile.
+- **Hints.** The proofs are about the move that's chosen. Tests show that it's made as chosen, that
+  a hint heeds the piece before it adds a ring, and that hints end in a win with no ring
+  flipped twice. They also compare hints with a model that presses every button.
+- **Links.** Tests cover putting the lists in an address and taking them out, broken links, Share, and
+  when a link replaces your urn. A stand-in for the clipboard refuses to copy.
+- **Saves.** Tests show that each change reaches the browser, that the page opens what was saved, and
+  that it's the last 50 that are kept. Generated damage is used to show that all that can be read is
+  kept, and the page's warning is tested too.
+- **Touch and screens.** Rule 31 is tried with Chromium's emulated touch. The tags, the totals, the
+  board, the shelf, Share and the dialogs are measured on 17 sizes of screen.
+- **Colors.** The first urn's bands, lines, levels, jugs and figures are read from Chromium's pixels,
+  and so are urn 12's figures in a light and a dark high-contrast theme. A test also checks that the
+  jugs' colors are far apart.
+- **The rest of the page.** Tests read back its messages and figures, dragging, keys, the pace of a
+  pour, the turning urn, its choice of sounds, the count of ways that you've found, and whether a win
+  is called the potter's shape.
 
-No test hears what the browser makes of a sound, or reads any other color in the style sheets. What a
-screen reader is given is read from the page, but none has been run. The rest of the page's look was
+No test hears a sound, reads any other color, or runs a screen reader. The rest of the page's look was
 judged from pictures.
 
 ## The code
 
 | In site/src/ | What it has |
 |-|-|
-| rules/ | Rings, stacking, the piece, pouring, the puzzles, the solver, links and what's saved, with no vars or views |
-| pictures/ | The paths and drawings of rings, liquid and finished urns |
-| views/ | The parts of the page, each with its styles |
-| game, pour, hand, progress, sound | The page's state, and what changes it. The urn and its liquid are one `Attempt` |
+| app.stet | It lays out the page from the views. |
+| game.stet | It holds the open puzzle, and saves each change unless a link is only being looked at. |
+| moves.stet, hand.stet, commands.stet | They turn clicks, drags and keys into moves. |
+| address.stet | It opens the puzzle and the urn that the address names. |
+| message.stet, notice.stet, words.stet | They choose the message under the urn. Its sentences are all in words.stet. |
+| progress.stet, pour.stet, sound.stet | They use the browser's storage, pace a pour and make the sounds. |
+| views/ | It has the parts of the page, each with its styles. |
+| pictures/ | It draws rings, liquid and urns. staging.stet gives the stage's size and scales. |
+| rules/ | It decides the game, with no vars or views. See the next table. |
+| testing/ | It has the helpers, sentences and sizes of screen that the tests share. |
 
-It uses Stet's look, icons, dialogs, toasts, shortcuts, undo history and `extra/sortable/dragging`. It
-leaves `extra/sortable`'s lists, which let any row go anywhere, since a ring may only go on top of the
-urn or under the piece, and is drawn as part of one picture. It leaves tooltips, since a phone couldn't
-show them. The only toast is Share's, since every other message belongs under the urn that it's about.
+| In rules/ | What it has |
+|-|-|
+| shape, ring, piece, pouring | They give the geometry and the levels, and say what wins. |
+| bench, bench/ | The first has the player's moves, and its parts set out a saved or linked bench. |
+| attempt | It ties an urn to its puzzle and its liquid. |
+| puzzle, collection, potter, choice | They make the puzzles, and give them their codes. |
+| solver, piece_hint | They find the wins, and choose the hints. |
+| link, records, salvage | They write and read links, say what's saved, and read a save that may be damaged. |
+| makeable, ways, every_line | They hold what the claims speak of, and the lemmas. None of it runs. |
+
+A module's tests are beside it, under the same name. Three subjects that span several modules have
+files of their own, which are hints.tests, linked_urn.tests and damage.tests.
+
+    stet test --scripts     # runs the tests, many of them in Chromium
+    stet prove              # proves the claims
+    stet release --scripts  # writes the site to site/dist
+
+Without `--scripts`, the tests of colors in test/ are left out. After a change to the potter or the
+solver, also run `stet run slow/every_pile.stet`, which throws all 300,000 fresh piles in about two
+minutes.
+
+The page uses Stet's look, icons, dialogs, toasts, shortcuts, undo history and
+`extra/sortable/dragging`. It leaves `extra/sortable`'s lists, which let any row go anywhere, since a
+ring may only go on top of the urn or under the piece, and is drawn as part of one picture. It leaves
+tooltips, since a phone couldn't show them. The only toast is Share's, since every other message
+belongs under the urn that it's about.
